@@ -1,0 +1,14 @@
+# Notes
+
+## Open questions about the spec
+- **What if the selector picks something that it wasn't offered?** The spec only says that the guarantee holds whatever the selector does. The step fails and nothing changes. Choosing another event for it would hide the bug, and calling it a stall would be untrue.
+- **How does an event from outside get in, such as a player's move?** The spec says that every chosen event was requested by a scenario, so there's no other way in. The caller joins a scenario that requests it once, and it can be blocked like any other.
+
+## Rules that must always hold
+1. Nothing happens that no scenario asked for, whatever the selector does.
+2. An event that any scenario blocks doesn't happen, whatever the selector does.
+3. Every scenario that requested or awaited the chosen event advances, once, and no other scenario changes.
+4. The system only stalls when nothing is permitted, and the selector is offered everything that is.
+5. A step that chooses nothing changes nothing.
+6. A stall is explained truly and in full: either there were no requests, or here is each one with all its requesters and all its blockers.
+7. Adding or removing a scenario never touches another.
