@@ -36,3 +36,46 @@ pub fn Runner.state(self, name: Str) -> read State? { @states.get(name) }
 
 // Returns the names of the running scenarios, in the order that they joined.
 pub fn Runner.names(self) -> List<Text> { @states.keys() }
+
+// An event and the scenarios that request it, in the order that they joined.
+pub data Request<Event: Owned> { event: Event, requesters: List<Text> }
+
+// Returns the events that are requested and not blocked, such as a game's legal moves. Each is
+// listed once, in the order that the scenarios joined, and then in the order of their requests.
+pub fn Runner.permitted<State: Owned, Event: Owned + Equal + Copy>(
+  self,
+  requests: pure fn(State) -> List<Event>,
+  blocks: pure fn(State, Event) -> Bool,
+) -> List<Request<Event>> {
+  @requested(requests)
+    .filter(request => not @states.any((_, state) => blocks(state, request.event)))
+}
+
+fn Runner.requested<State: Owned, Event: Owned + Equal + Copy>(
+  self,
+  requests: pure fn(State) -> List<Event>,
+) -> List<Request<Event>> {
+  var found = List<Request<Event>>()
+  for name, state in @states {
+    for event in requests(state) { add_request(edit found, name, event) }
+  }
+
+  found
+}
+
+// This searches a list because a Map would rule out events that can't be keys, such as those that
+// hold a float.
+fn add_request<Event: Owned + Equal + Copy>(
+  edit found: List<Request<Event>>,
+  name: Str,
+  event: Event,
+) {
+  at = found.find_where(request => request.event == event) else {
+    found.push(Request { event, requesters: [name] })
+    return
+  }
+
+  // A scenario's requests are added together, so if it repeats one, its name is the last.
+  edit requesters = found[at].requesters
+  if requesters.last() != name { requesters.push(name) }
+}
