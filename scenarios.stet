@@ -79,3 +79,57 @@ fn add_request<Event: Owned + Equal + Copy>(
   edit requesters = found[at].requesters
   if requesters.last() != name { requesters.push(name) }
 }
+
+pub type Outcome<Event: Owned> = chose(Choice<Event>) | stalled
+
+// What a step did. The names are in the order that their scenarios joined, and those that finished
+// are among those that advanced.
+pub data Choice<Event: Owned> { event: Event, advanced: List<Text>, finished: List<Text> }
+
+// The selector was offered `count` events, and returned a position outside 0..count.
+pub data BadSelection { position: Int, count: Int }
+
+BadSelection is Shown {
+  fn text(self) -> Text {
+    "the selector picked position {@position}, but was offered {@count.with_noun("event", "events")}"
+  }
+}
+
+// Chooses one permitted event, and advances the scenarios that requested or awaited it.
+//
+// `advance` returns a scenario's next state, or none to finish it. `select` is given what
+// `permitted` returns, unless that's empty, and returns a position in it. If the step stalls or
+// fails, nothing changes.
+pub fn Runner.step<State: Owned, Event: Owned + Equal + Copy, E>(
+  edit self,
+  requests: pure fn(State) -> List<Event>,
+  awaits: pure fn(State, Event) -> Bool,
+  blocks: pure fn(State, Event) -> Bool,
+  advance: pure fn(State, Event) -> State?,
+  select: fn([Request<Event>]) -> Int fails E,
+) -> Outcome<Event> fails BadSelection | E {
+  offered = @permitted(requests, blocks)
+  if offered.is_empty() { return :stalled }
+
+  position = select(offered)
+  chosen = offered.get(position) else fail BadSelection { position, count: offered.size }
+  :chose(@deliver(chosen, awaits, advance))
+}
+
+fn Runner.deliver<State: Owned, Event: Owned + Copy>(
+  edit self,
+  chosen: Request<Event>,
+  awaits: pure fn(State, Event) -> Bool,
+  advance: pure fn(State, Event) -> State?,
+) -> Choice<Event> {
+  requesters = Set.of(chosen.requesters)
+  var advanced = List<Text>(), finished = Set<Text>()
+  for name, edit state in @states {
+    if not requesters.has(name) and not awaits(state, chosen.event) { continue }
+    advanced.push(name)
+    if advance(state, chosen.event) is some(next) { state = next } else { finished.add(name) }
+  }
+
+  if not finished.is_empty() { @states.retain((name, _) => not finished.has(name)) }
+  Choice { event: chosen.event, advanced, finished: finished.keys() }
+}

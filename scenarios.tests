@@ -20,8 +20,15 @@ test "leaving keeps the others in order, and frees the name" {
 
 type Event = hot | cold | drain
 
-// A scenario that says outright what it requests and blocks.
-data Stance { requests: List<Event> = [], blocks: List<Event> = [] }
+// A scenario that says outright what it requests, awaits and blocks. It notes each event that
+// advances it, and finishes on the one that's called `until`.
+data Stance {
+  requests: List<Event> = [],
+  awaits: List<Event> = [],
+  blocks: List<Event> = [],
+  until: Event? = none,
+  seen: List<Event> = [],
+}
 
 fn runner_of(scenarios: [(Str, Stance)]) -> Runner<Stance> {
   var runner = Runner<Stance>.new()
@@ -60,4 +67,84 @@ test "one block outweighs any number of requests, until the blocker leaves" {
 
 test "a scenario can block its own request" {
   expect permitted(runner_of([("torn", Stance { requests: [:hot], blocks: [:hot] })])).is_empty()
+}
+
+fn step<E>(
+  edit runner: Runner<Stance>,
+  select: fn([Request<Event>]) -> Int fails E,
+) -> Outcome<Event> fails BadSelection | E {
+  runner.step(
+    stance => stance.requests,
+    (stance, event) => stance.awaits.has(event),
+    (stance, event) => stance.blocks.has(event),
+    (stance, event) => if stance.until == event {
+      none
+    } else {
+      Stance { ..stance, seen: stance.seen + [event] }
+    },
+    select,
+  )
+}
+
+test "exactly those that requested or awaited the event advance, and each just once" {
+  var runner = runner_of([
+    ("awaits", Stance { awaits: [:hot] }),
+    ("loses", Stance { requests: [:cold] }),
+    ("requests", Stance { requests: [:hot] }),
+    ("blocks", Stance { awaits: [:cold], blocks: [:drain] }),
+    ("both", Stance { requests: [:hot, :hot], awaits: [:hot] }),
+  ])
+
+  expect step(edit runner, _ => 1)
+    == :chose(Choice { event: :hot, advanced: ["awaits", "requests", "both"], finished: [] })
+  expect runner.states.values().map(stance => stance.seen) == [[:hot], [], [:hot], [], [:hot]]
+}
+
+test "a scenario that finishes is gone, and so are its blocks" {
+  var runner = runner_of([
+    ("cold first", Stance { awaits: [:cold], blocks: [:hot], until: :cold }),
+    ("wash", Stance { requests: [:hot] }),
+    ("rinse", Stance { requests: [:cold] }),
+  ])
+
+  expect step(edit runner, _ => 0)
+    == :chose(Choice { event: :cold, advanced: ["cold first", "rinse"], finished: ["cold first"] })
+  expect runner.names() == ["wash", "rinse"]
+  expect step(edit runner, _ => 0) is :chose(choice) and choice.event == :hot
+}
+
+test "a selector can't reach an event that it wasn't offered" {
+  before = runner_of([("wash", Stance { requests: [:hot, :cold], blocks: [:cold] })])
+  var runner = copy before
+  position = each(-1, 1, Int.min_value(), Int.max_value())
+  expect step(edit runner, _ => position) fails BadSelection { position, count: 1 }
+  expect runner == before
+}
+
+expect "{BadSelection { position: 3, count: 1 }}"
+  == "the selector picked position 3, but was offered 1 event"
+
+data Undecided {}
+
+test "a selector's own failure reaches the caller, and changes nothing" {
+  before = runner_of([("wash", Stance { requests: [:hot] })])
+  var runner = copy before
+  expect step(edit runner, _ => fail Undecided {}) fails Undecided {}
+  expect runner == before
+}
+
+test "an event that's only awaited doesn't happen, and the selector isn't asked" {
+  var runner = runner_of([("watch", Stance { awaits: [:hot] })])
+  expect step(edit runner, _ => fail Undecided {}) == :stalled
+}
+
+test "an event may be a float, even one that isn't equal to itself" {
+  var runner = Runner<F64>.new()
+  runner.join("broken sensor", 0.0 / 0.0)
+  runner.join("sensor", 21.5)
+  outcome =
+    runner.step(reading => [reading], (_, _) => false, (_, _) => false, (_, _) => none, _ => 0)
+  expect outcome is :chose(choice)
+    and choice.event.is_nan()
+    and choice.finished == ["broken sensor"]
 }
