@@ -80,7 +80,7 @@ fn add_request<Event: Owned + Equal + Copy>(
   if requesters.last() != name { requesters.push(name) }
 }
 
-pub type Outcome<Event: Owned> = chose(Choice<Event>) | stalled
+pub type Outcome<Event: Owned> = chose(Choice<Event>) | stalled(Stall<Event>)
 
 // What a step did. The names are in the order that their scenarios joined, and those that finished
 // are among those that advanced.
@@ -109,7 +109,7 @@ pub fn Runner.step<State: Owned, Event: Owned + Equal + Copy, E>(
   select: fn([Request<Event>]) -> Int fails E,
 ) -> Outcome<Event> fails BadSelection | E {
   offered = @permitted(requests, blocks)
-  if offered.is_empty() { return :stalled }
+  if offered.is_empty() { return :stalled(@explain(requests, blocks)) }
 
   position = select(offered)
   chosen = offered.get(position) else fail BadSelection { position, count: offered.size }
@@ -132,4 +132,54 @@ fn Runner.deliver<State: Owned, Event: Owned + Copy>(
 
   if not finished.is_empty() { @states.retain((name, _) => not finished.has(name)) }
   Choice { event: chosen.event, advanced, finished: finished.keys() }
+}
+
+// Why nothing could be chosen. The requests are ordered as `permitted` would order them.
+pub type Stall<Event: Owned> = no_requests | all_blocked(List<BlockedRequest<Event>>)
+
+// The names are in the order that their scenarios joined.
+pub data BlockedRequest<Event: Owned> { event: Event, requesters: List<Text>, blockers: List<Text> }
+
+Stall<Event: Owned + Shown> is Shown {
+  fn text(self) -> Text {
+    match self {
+      :no_requests => "there are no requests"
+      :all_blocked(blocked) => blocked.map(request => "{request}").join("\n")
+    }
+  }
+}
+
+BlockedRequest<Event: Owned + Shown> is Shown {
+  fn text(self) -> Text {
+    "{@event} is requested by {@requesters.join(", ")} but blocked by {@blockers.join(", ")}"
+  }
+}
+
+// Only a stall pays for listing every blocker. `permitted` stops at an event's first.
+fn Runner.explain<State: Owned, Event: Owned + Equal + Copy>(
+  self,
+  requests: pure fn(State) -> List<Event>,
+  blocks: pure fn(State, Event) -> Bool,
+) -> Stall<Event> {
+  requested = @requested(requests)
+  if requested.is_empty() { return :no_requests }
+
+  :all_blocked(requested.map(request => BlockedRequest {
+    event: request.event,
+    requesters: request.requesters,
+    blockers: @blockers(request.event, blocks),
+  }))
+}
+
+fn Runner.blockers<State: Owned, Event>(
+  self,
+  event: Event,
+  blocks: pure fn(State, Event) -> Bool,
+) -> List<Text> {
+  var names = List<Text>()
+  for name, state in @states {
+    if blocks(state, event) { names.push(name) }
+  }
+
+  names
 }

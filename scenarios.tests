@@ -135,7 +135,7 @@ test "a selector's own failure reaches the caller, and changes nothing" {
 
 test "an event that's only awaited doesn't happen, and the selector isn't asked" {
   var runner = runner_of([("watch", Stance { awaits: [:hot] })])
-  expect step(edit runner, _ => fail Undecided {}) == :stalled
+  expect step(edit runner, _ => fail Undecided {}) == :stalled(:no_requests)
 }
 
 test "an event may be a float, even one that isn't equal to itself" {
@@ -147,4 +147,35 @@ test "an event may be a float, even one that isn't equal to itself" {
   expect outcome is :chose(choice)
     and choice.event.is_nan()
     and choice.finished == ["broken sensor"]
+}
+
+test "with no scenarios there are no requests" {
+  var runner = runner_of([])
+  expect step(edit runner, _ => 0) is :stalled(stall) and "{stall}" == "there are no requests"
+}
+
+test "a stall names each request with all its requesters and blockers, and changes nothing" {
+  before = runner_of([
+    ("wash", Stance { requests: [:hot, :drain], blocks: [:drain] }),
+    ("scald guard", Stance { awaits: [:hot], blocks: [:hot, :cold] }),
+    ("rinse", Stance { requests: [:hot] }),
+    ("power saver", Stance { blocks: [:hot] }),
+  ])
+
+  var runner = copy before
+  :stalled(stall) = step(edit runner, _ => 0) else panic("it didn't stall")
+  expect runner == before
+  expect stall == :all_blocked([
+    BlockedRequest {
+      event: :hot,
+      requesters: ["wash", "rinse"],
+      blockers: ["scald guard", "power saver"],
+    },
+    BlockedRequest { event: :drain, requesters: ["wash"], blockers: ["wash"] },
+  ])
+
+  expect "{stall}" == """
+    hot is requested by wash, rinse but blocked by scald guard, power saver
+    drain is requested by wash but blocked by wash
+    """
 }
