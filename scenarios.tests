@@ -179,3 +179,38 @@ test "a stall names each request with all its requesters and blockers, and chang
     drain is requested by wash but blocked by wash
     """
 }
+
+fn picked(select: fn([Request<Event>]) -> Int) -> Event? {
+  var runner = runner_of([
+    ("rinse", Stance { requests: [:cold, :drain] }),
+    ("wash", Stance { requests: [:hot, :cold] }),
+  ])
+
+  if step(edit runner, select) is :chose(choice) { choice.event } else { none }
+}
+
+expect picked(first) == :cold
+
+test "a priority can go by the event or by who requests it, and a tie goes to the first" {
+  expect picked(offered => by_priority(offered, request => if request.event == :drain {
+    -1
+  } else {
+    -2
+  })) == :drain
+
+  expect picked(offered => by_priority(offered, request => -request.requesters.size)) == :drain
+  expect picked(
+    offered => by_priority(offered, request => request.requesters.count(name => name == "wash"))
+  ) == :cold
+  expect picked(offered => by_priority(offered, _ => Int.min_value())) == :cold
+}
+
+test "consecutive numbers pick each event equally often, even across zero" {
+  events = [-3, -2, -1, 0, 1, 2].filter_map(number => picked(offered => by_number(offered, number)))
+  expect events == [:cold, :drain, :hot, :cold, :drain, :hot]
+}
+
+test "the largest and smallest numbers pick an event too" {
+  expect picked(offered => by_number(offered, u64.max_value())) == :cold
+  expect picked(offered => by_number(offered, Int.min_value())) == :drain
+}
