@@ -1,0 +1,24 @@
+import system { FakeLog, FakeStdout }
+
+test "the interlocks hold each recipe until it's safe, and say why" {
+  var stdout = FakeStdout.new()
+  code = with Console = edit stdout, Log = FakeLog.new() { main() }
+  expect code == 0
+  expect stdout.out.utf8_lossy() == """
+    add("water"), which advances dry interlock, syrup
+    add("sugar"), which advances dry interlock, syrup
+    Stalled: heat is requested by syrup but blocked by lid interlock
+
+    The operator closes the lid.
+    close_lid, which advances lid interlock, operator
+    heat, which advances syrup
+    stir, which advances syrup
+    drain, which advances dry interlock, syrup
+    Stalled: there are no requests
+
+    Two more recipes start, and both are careless.
+    Stalled: heat is requested by caramel but blocked by dry interlock
+    add("salt") is requested by brine but blocked by lid interlock
+
+    """
+}
