@@ -12,11 +12,19 @@ NameTaken is Shown {
   fn text(self) -> Text { "a scenario called \"{@name}\" is already running" }
 }
 
-pub fn Runner.new() -> Runner<State> { Runner { states: Map() } }
+pub fn Runner.new() -> Runner<State> {
+  claim result.names().is_empty()
+
+  Runner { states: Map() }
+}
 
 // Adds a scenario, which takes part from the next step on. Its name identifies it until it finishes
 // or leaves, and can then be used again.
 pub fn Runner.join(edit self, name: Str, take state: State) fails NameTaken {
+  claim fails == ((old self).state(name) is not none)
+  claim if fails { identical(self, old self) } else { identical(@state(name), some(old state)) }
+  claim every other: Text { other == name or identical(@state(other), (old self).state(other)) }
+
   if @states.has(name) { fail NameTaken { name } }
   @states[name] = state
 }
@@ -24,6 +32,10 @@ pub fn Runner.join(edit self, name: Str, take state: State) fails NameTaken {
 // Removes a scenario, and with it all that it requests and blocks. Returns false if no scenario of
 // that name was running.
 pub fn Runner.leave(edit self, name: Str) -> Bool {
+  claim result == ((old self).state(name) is not none)
+  claim @state(name) is none
+  claim every other: Text { other == name or identical(@state(other), (old self).state(other)) }
+
   if not @states.has(name) { return false }
 
   // Unlike swap_remove, this keeps the others in order, which selectors use to break ties.
