@@ -23,7 +23,9 @@ pub fn Runner.new() -> Runner<State> {
 pub fn Runner.join(edit self, name: Str, take state: State) fails NameTaken {
   claim fails == ((old self).state(name) is not none)
   claim if fails { identical(self, old self) } else { identical(@state(name), some(old state)) }
-  claim every other: Text { other == name or identical(@state(other), (old self).state(other)) }
+  claim every other: Text {
+    other == name or identical(@state(other), (old self).state(other))
+  }
 
   if @states.has(name) { fail NameTaken { name } }
   @states[name] = state
@@ -34,7 +36,9 @@ pub fn Runner.join(edit self, name: Str, take state: State) fails NameTaken {
 pub fn Runner.leave(edit self, name: Str) -> Bool {
   claim result == ((old self).state(name) is not none)
   claim @state(name) is none
-  claim every other: Text { other == name or identical(@state(other), (old self).state(other)) }
+  claim every other: Text {
+    other == name or identical(@state(other), (old self).state(other))
+  }
 
   if not @states.has(name) { return false }
 
@@ -59,6 +63,14 @@ pub fn Runner.permitted<State: Owned, Event: Owned + Equal + Copy>(
   requests: pure fn(State) -> List<Event>,
   blocks: pure fn(State, Event) -> Bool,
 ) -> List<Request<Event>> {
+  claim every request in result { @has_requesters(request.event, request.requesters, requests) }
+  claim every request in result { not @is_blocked(request.event, blocks) }
+  claim every _, state in @states {
+    every event in requests(state) {
+      @is_blocked(event, blocks) or any request in result { request.event == event }
+    }
+  }
+
   @requested(requests)
     .filter(request => not @states.any((_, state) => blocks(state, request.event)))
 }
@@ -67,9 +79,35 @@ fn Runner.requested<State: Owned, Event: Owned + Equal + Copy>(
   self,
   requests: pure fn(State) -> List<Event>,
 ) -> List<Request<Event>> {
+  claim every request in result { @has_requesters(request.event, request.requesters, requests) }
+  claim every _, state in @states {
+    every event in requests(state) {
+      any request in result { request.event == event }
+    }
+  }
+
   var found = List<Request<Event>>()
-  for name, state in @states {
-    for event in requests(state) { add_request(edit found, name, event) }
+  for position in 0..@states.size {
+    invariant is_grouped(found)
+    invariant every other: Text, wanted: Event {
+      lists(found, other, wanted)
+        == (@states.position(other) is some(earlier)
+          and earlier < position
+          and @is_requester(other, wanted, requests))
+    }
+
+    name = @states.key_at(position)
+    events = requests(@states.value_at(position))
+    spec before = found
+    for at, event in events {
+      invariant is_grouped(found)
+      invariant every other: Text, wanted: Event {
+        lists(found, other, wanted)
+          == (lists(before, other, wanted) or (other == name and events[..at].has(wanted)))
+      }
+
+      add_request(edit found, name, event)
+    }
   }
 
   found
@@ -82,6 +120,12 @@ fn add_request<Event: Owned + Equal + Copy>(
   name: Str,
   event: Event,
 ) {
+  claim if is_grouped(old found) { is_grouped(found) }
+  claim every other: Text, wanted: Event {
+    lists(found, other, wanted)
+      == (lists(old found, other, wanted) or (other == name and wanted == event))
+  }
+
   at = found.find_where(request => request.event == event) else {
     found.push(Request { event, requesters: [name] })
     return
@@ -219,4 +263,43 @@ pub fn by_number<Event: Owned>(offered: [Request<Event>], number: i128) -> Int {
   require not offered.is_empty()
 
   Int(number.floor_mod(offered.size))
+}
+
+// The claims above are written in terms of these definitions, which are never compiled.
+
+pub spec fn Runner.is_blocked<State: Owned, Event>(
+  self,
+  event: Event,
+  blocks: pure fn(State, Event) -> Bool,
+) -> Bool {
+  any _, state in @states { blocks(state, event) }
+}
+
+// Whether some scenario requests the event, and `names` has exactly those that do.
+pub spec fn Runner.has_requesters<State: Owned, Event: Owned + Equal>(
+  self,
+  event: Event,
+  names: [Text],
+  requests: pure fn(State) -> List<Event>,
+) -> Bool {
+  names.size > 0 and every name: Text { names.has(name) == @is_requester(name, event, requests) }
+}
+
+pub spec fn Runner.is_requester<State: Owned, Event: Owned + Equal>(
+  self,
+  name: Str,
+  event: Event,
+  requests: pure fn(State) -> List<Event>,
+) -> Bool {
+  @state(name) is some(state) and requests(state).has(event)
+}
+
+spec fn lists<Event: Owned + Equal>(found: [Request<Event>], name: Str, event: Event) -> Bool {
+  any request in found { request.event == event and request.requesters.has(name) }
+}
+
+spec fn is_grouped<Event: Owned + Equal>(found: [Request<Event>]) -> Bool {
+  (every request in found { request.requesters.size > 0 }) and every i in 0..found.size {
+    every j in 0..i { found[i].event != found[j].event }
+  }
 }
