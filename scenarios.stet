@@ -164,6 +164,41 @@ pub fn Runner.step<State: Owned, Event: Owned + Equal + Copy, E>(
   advance: pure fn(State, Event) -> State?,
   select: fn([Request<Event>]) -> Int fails E,
 ) -> Outcome<Event> fails BadSelection | E {
+  // The chosen event was requested by some scenario, and blocked by none.
+  claim if succeeds and result is :chose(choice) {
+    (any _, state in old @states { requests(state).has(choice.event) })
+      and not (old self).is_blocked(choice.event, blocks)
+  }
+
+  // Exactly those that requested or awaited it advance, and the result says which.
+  claim if succeeds and result is :chose(choice) {
+    every name: Text {
+      if (old self).state(name) is some(state)
+          and (requests(state).has(choice.event) or awaits(state, choice.event)) {
+        choice.advanced.has(name)
+          and if advance(state, choice.event) returns next { identical(@state(name), next) }
+      } else {
+        identical(@state(name), (old self).state(name)) and not choice.advanced.has(name)
+      }
+    }
+  }
+
+  claim if succeeds and result is :chose(choice) {
+    every name: Text {
+      choice.finished.has(name) == ((old self).state(name) is not none and @state(name) is none)
+    }
+  }
+
+  // It stalls exactly when every request is blocked.
+  claim (succeeds and result is :stalled(_)) == every _, state in old @states {
+    every event in requests(state) { (old self).is_blocked(event, blocks) }
+  }
+
+  claim if fails or result is :stalled(_) { identical(self, old self) }
+  claim if succeeds and result is :stalled(stall) {
+    (old self).is_explained_by(stall, requests, blocks)
+  }
+
   offered = @permitted(requests, blocks)
   if offered.is_empty() { return :stalled(@explain(requests, blocks)) }
 
@@ -172,15 +207,50 @@ pub fn Runner.step<State: Owned, Event: Owned + Equal + Copy, E>(
   :chose(@deliver(chosen, awaits, advance))
 }
 
-fn Runner.deliver<State: Owned, Event: Owned + Copy>(
+fn Runner.deliver<State: Owned, Event: Owned + Equal + Copy>(
   edit self,
   chosen: Request<Event>,
   awaits: pure fn(State, Event) -> Bool,
   advance: pure fn(State, Event) -> State?,
 ) -> Choice<Event> {
+  claim result.event == chosen.event
+  claim every name: Text {
+    if (old self).state(name) is some(state)
+        and (chosen.requesters.has(name) or awaits(state, chosen.event)) {
+      result.advanced.has(name)
+        and if advance(state, chosen.event) returns next { identical(@state(name), next) }
+    } else {
+      identical(@state(name), (old self).state(name)) and not result.advanced.has(name)
+    }
+  }
+
+  claim every name: Text {
+    result.finished.has(name) == ((old self).state(name) is not none and @state(name) is none)
+  }
+
   requesters = Set.of(chosen.requesters)
   var advanced = List<Text>(), finished = Set<Text>()
   for name, edit state in @states {
+    invariant every other: Text { @states.has(other) == (old @states).has(other) }
+    invariant every other: Text {
+      if (old self).state(other) is some(before)
+          and not _rest.has(other)
+          and (chosen.requesters.has(other) or awaits(before, chosen.event)) {
+        advanced.has(other)
+          and if advance(before, chosen.event) returns next {
+            if next is none {
+              finished.has(other)
+            } else {
+              not finished.has(other) and identical(@state(other), next)
+            }
+          }
+      } else {
+        identical(@state(other), (old self).state(other))
+          and not advanced.has(other)
+          and not finished.has(other)
+      }
+    }
+
     if not requesters.has(name) and not awaits(state, chosen.event) { continue }
     advanced.push(name)
     if advance(state, chosen.event) is some(next) { state = next } else { finished.add(name) }
@@ -217,6 +287,8 @@ fn Runner.explain<State: Owned, Event: Owned + Equal + Copy>(
   requests: pure fn(State) -> List<Event>,
   blocks: pure fn(State, Event) -> Bool,
 ) -> Stall<Event> {
+  claim @is_explained_by(result, requests, blocks)
+
   requested = @requested(requests)
   if requested.is_empty() { return :no_requests }
 
@@ -232,6 +304,8 @@ fn Runner.blockers<State: Owned, Event>(
   event: Event,
   blocks: pure fn(State, Event) -> Bool,
 ) -> List<Text> {
+  claim @has_blockers(event, result, blocks)
+
   var names = List<Text>()
   for name, state in @states {
     if blocks(state, event) { names.push(name) }
@@ -292,6 +366,41 @@ pub spec fn Runner.is_requester<State: Owned, Event: Owned + Equal>(
   requests: pure fn(State) -> List<Event>,
 ) -> Bool {
   @state(name) is some(state) and requests(state).has(event)
+}
+
+// Whether `names` has exactly the scenarios that block the event.
+pub spec fn Runner.has_blockers<State: Owned, Event>(
+  self,
+  event: Event,
+  names: [Text],
+  blocks: pure fn(State, Event) -> Bool,
+) -> Bool {
+  every name: Text {
+    names.has(name) == (@state(name) is some(state) and blocks(state, event))
+  }
+}
+
+pub spec fn Runner.is_explained_by<State: Owned, Event: Owned + Equal>(
+  self,
+  stall: Stall<Event>,
+  requests: pure fn(State) -> List<Event>,
+  blocks: pure fn(State, Event) -> Bool,
+) -> Bool {
+  match stall {
+    :no_requests => every _, state in @states { requests(state).is_empty() }
+    :all_blocked(blocked) => {
+      names_every_request = every _, state in @states {
+        every event in requests(state) {
+          any request in blocked { request.event == event }
+        }
+      }
+
+      blocked.size > 0 and names_every_request and every request in blocked {
+        @has_requesters(request.event, request.requesters, requests)
+          and @has_blockers(request.event, request.blockers, blocks)
+      }
+    }
+  }
 }
 
 spec fn lists<Event: Owned + Equal>(found: [Request<Event>], name: Str, event: Event) -> Bool {
