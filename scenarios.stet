@@ -3,6 +3,8 @@
 
 pub module
 
+must only panic explicitly
+
 // The scenarios that are running, each with its name and its state, in the order that they joined.
 pub type Runner<State: Owned> { states: Map<Text, State> }
 
@@ -328,6 +330,10 @@ pub fn by_priority<Event: Owned>(
 ) -> Int {
   require not offered.is_empty()
 
+  claim 0 <= result < offered.size
+  claim every request in offered { priority(request) <= priority(offered[result]) }
+  claim every request in offered[..result] { priority(request) < priority(offered[result]) }
+
   offered.find_max_by(priority) else panic("a list that isn't empty has a highest item")
 }
 
@@ -335,6 +341,8 @@ pub fn by_priority<Event: Owned>(
 // one from a wide range gives each event the same chance, however many scenarios request it.
 pub fn by_number<Event: Owned>(offered: [Request<Event>], number: i128) -> Int {
   require not offered.is_empty()
+
+  claim 0 <= result < offered.size
 
   Int(number.floor_mod(offered.size))
 }
