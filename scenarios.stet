@@ -3,7 +3,7 @@
 
 pub module
 
-must only panic explicitly
+must not panic
 
 // The scenarios that are running, each with its name and its state, in the order that they joined.
 pub type Runner<State: Owned> { states: Map<Text, State> }
