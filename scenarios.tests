@@ -214,3 +214,20 @@ test "the largest and smallest numbers pick an event too" {
   expect picked(offered => by_number(offered, u64.max_value())) == :cold
   expect picked(offered => by_number(offered, Int.min_value())) == :drain
 }
+
+// If a step searched the requesters for each scenario, this would run out of time.
+test "a hundred thousand scenarios can request the same event" {
+  var runner = Runner<Int>.new()
+  for number in 0..100_000 { runner.join("clock {number}", number) }
+  outcome = runner.step(
+    _ => [Event.drain],
+    (_, _) => false,
+    (_, _) => false,
+    (number, _) => if number % 2 == 0 { none } else { number },
+    first,
+  )
+  expect outcome is :chose(choice)
+    and choice.advanced.size == 100_000
+    and choice.finished.size == 50_000
+  expect runner.names()[..2] == ["clock 1", "clock 3"]
+}
