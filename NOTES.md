@@ -12,3 +12,10 @@
 5. A step that chooses nothing changes nothing.
 6. A stall is explained truly and in full: either there were no requests, or here is each one with all its requesters and all its blockers.
 7. Adding or removing a scenario never touches another.
+
+## Other rules
+- A scenario's block applies to its own requests too.
+- A scenario only finishes when `advance` returns none. One that requests and awaits nothing stays, and goes on blocking, until it leaves.
+- A name is free again once its scenario has finished or left. A scenario that joins under it goes last in the order.
+- An event that's only awaited never happens, and a stall doesn't mention it.
+- A step may call `requests` and `blocks` more than once with the same arguments.
