@@ -65,3 +65,12 @@ pub fn run_under_interlock(
 
   happened
 }
+
+// `by_number` neither starves nor favors an event, since consecutive numbers take each in turn.
+pub proof fn by_number_takes_turns(offered: [Request<Int>], number: i128) {
+  require not offered.is_empty(), number < i128.max_value()
+
+  spec next = scenarios.by_number(offered, number) + 1
+
+  claim scenarios.by_number(offered, number + 1) == if next < offered.size { next } else { 0 }
+}

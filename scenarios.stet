@@ -320,6 +320,8 @@ fn Runner.blockers<State: Owned, Event>(
 pub fn first<Event: Owned>(offered: [Request<Event>]) -> Int {
   require not offered.is_empty()
 
+  claim result == 0
+
   0
 }
 
@@ -343,6 +345,7 @@ pub fn by_number<Event: Owned>(offered: [Request<Event>], number: i128) -> Int {
   require not offered.is_empty()
 
   claim 0 <= result < offered.size
+  claim result == number.floor_mod(offered.size)
 
   Int(number.floor_mod(offered.size))
 }

@@ -210,6 +210,14 @@ test "consecutive numbers pick each event equally often, even across zero" {
   expect events == [:cold, :drain, :hot, :cold, :drain, :hot]
 }
 
+test "a number can pick any event of a long offer" {
+  count = each(1, 9, 1_001)
+  offered = List.filled_by(count, event => Request { event, requesters: ["player"] })
+  for position in 0..count {
+    expect [-count, 0, count * 1_000_003].all(lap => by_number(offered, lap + position) == position)
+  }
+}
+
 test "the largest and smallest numbers pick an event too" {
   expect picked(offered => by_number(offered, u64.max_value())) == :cold
   expect picked(offered => by_number(offered, Int.min_value())) == :drain
