@@ -29,6 +29,8 @@ pub fn Runner.join(edit self, name: Str, take state: State) fails NameTaken {
     other == name or identical(@state(other), (old self).state(other))
   }
 
+  claim if succeeds { @names() == (old self).names() + [name] }
+
   if @states.has(name) { fail NameTaken { name } }
   @states[name] = state
 }
@@ -42,6 +44,8 @@ pub fn Runner.leave(edit self, name: Str) -> Bool {
     other == name or identical(@state(other), (old self).state(other))
   }
 
+  claim @names() == (old self).names().filter(other => other != name)
+
   if not @states.has(name) { return false }
 
   // Unlike swap_remove, this keeps the others in order, which selectors use to break ties.
@@ -53,7 +57,13 @@ pub fn Runner.leave(edit self, name: Str) -> Bool {
 pub fn Runner.state(self, name: Str) -> read State? { @states.get(name) }
 
 // Returns the names of the running scenarios, in the order that they joined.
-pub fn Runner.names(self) -> List<Text> { @states.keys() }
+pub fn Runner.names(self) -> List<Text> {
+  claim every name: Text { result.has(name) == (@state(name) is not none) }
+  claim result.all_distinct(name => name)
+  claim every at, name in result { @rank(name) == at }
+
+  @states.keys()
+}
 
 // An event and the scenarios that request it, in the order that they joined.
 pub data Request<Event: Owned> { event: Event, requesters: List<Text> }
@@ -351,6 +361,9 @@ pub fn by_number<Event: Owned>(offered: [Request<Event>], number: i128) -> Int {
 }
 
 // The claims above are written in terms of these definitions, which are never compiled.
+
+// A scenario's position in `names()`, or -1 if it isn't running.
+pub spec fn Runner.rank(self, name: Str) -> Int { @states.position(name) else -1 }
 
 pub spec fn Runner.is_blocked<State: Owned, Event>(
   self,
