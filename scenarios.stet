@@ -201,6 +201,15 @@ pub fn Runner.step<State: Owned, Event: Owned + Equal + Copy, E>(
     }
   }
 
+  claim if succeeds and result is :chose(choice) {
+    (old self).is_in_order(choice.advanced) and (old self).is_in_order(choice.finished)
+  }
+
+  // Those that remain keep their order.
+  claim if succeeds and result is :chose(choice) {
+    @names() == (old self).names().filter(name => not choice.finished.has(name))
+  }
+
   // It stalls exactly when every request is blocked.
   claim (succeeds and result is :stalled(_)) == every _, state in old @states {
     every event in requests(state) { (old self).is_blocked(event, blocks) }
@@ -216,6 +225,8 @@ pub fn Runner.step<State: Owned, Event: Owned + Equal + Copy, E>(
 
   position = select(offered)
   chosen = offered.get(position) else fail BadSelection { position, count: offered.size }
+  prove @is_requester(chosen.requesters[0], chosen.event, requests)
+  prove any _, state in @states { requests(state).has(chosen.event) }
   :chose(@deliver(chosen, awaits, advance))
 }
 
@@ -240,10 +251,19 @@ fn Runner.deliver<State: Owned, Event: Owned + Equal + Copy>(
     result.finished.has(name) == ((old self).state(name) is not none and @state(name) is none)
   }
 
+  claim (old self).is_in_order(result.advanced) and (old self).is_in_order(result.finished)
+  claim @names() == (old self).names().filter(name => not result.finished.has(name))
+
   requesters = Set.of(chosen.requesters)
   var advanced = List<Text>(), finished = Set<Text>()
   for name, edit state in @states {
     invariant every other: Text { @states.has(other) == (old @states).has(other) }
+    invariant @states.keys() == (old @states).keys()
+    invariant (old self).is_in_order(advanced) and (old self).is_in_order(finished.keys())
+    invariant every done in advanced {
+      every later, _ in _rest { (old self).rank(done) < (old self).rank(later) }
+    }
+
     invariant every other: Text {
       if (old self).state(other) is some(before)
           and not _rest.has(other)
@@ -268,8 +288,27 @@ fn Runner.deliver<State: Owned, Event: Owned + Equal + Copy>(
     if advance(state, chosen.event) is some(next) { state = next } else { finished.add(name) }
   }
 
-  if not finished.is_empty() { @states.retain((name, _) => not finished.has(name)) }
+  prove identical(@names(), (old self).names())
+  @remove_all(finished)
+  proof filter_same(
+    (old self).names(),
+    name => not finished.has(name),
+    name => not finished.keys().has(name),
+  )
   Choice { event: chosen.event, advanced, finished: finished.keys() }
+}
+
+fn Runner.remove_all(edit self, gone: Set<Text>) {
+  claim @names() == (old self).names().filter(name => not gone.has(name))
+  claim every name: Text {
+    if gone.has(name) {
+      @state(name) is none
+    } else {
+      identical(@state(name), (old self).state(name))
+    }
+  }
+
+  if not gone.is_empty() { @states.retain((name, _) => not gone.has(name)) }
 }
 
 // Why nothing could be chosen. The requests are ordered as `permitted` would order them.
@@ -364,6 +403,13 @@ pub fn by_number<Event: Owned>(offered: [Request<Event>], number: i128) -> Int {
 
 // A scenario's position in `names()`, or -1 if it isn't running.
 pub spec fn Runner.rank(self, name: Str) -> Int { @states.position(name) else -1 }
+
+// Whether the names are in the order that their scenarios joined, with none twice.
+pub spec fn Runner.is_in_order(self, names: [Text]) -> Bool {
+  every i in 0..names.size {
+    every j in 0..i { @rank(names[j]) < @rank(names[i]) }
+  }
+}
 
 pub spec fn Runner.is_blocked<State: Owned, Event>(
   self,
