@@ -69,6 +69,8 @@ A step returns one of these:
 
 An event can be of any type that you can copy and compare with `==`, and equal events count as one. A stall can be printed if its events can.
 
+Equal events may still differ, as 0.0 and -0.0 do, or two records with their own `equals`. The event is then offered as the first of its requests that no scenario blocks, and all its requesters advance on that one. If they're all blocked, the stall shows the first, and that one's blockers. To keep such requests apart, use a type in which they aren't equal.
+
 To bring in an event from outside, such as a player's move, join a scenario that requests it once and then finishes. If it's blocked, it waits until it isn't, so `leave` it to refuse the move.
 
 ## Selectors

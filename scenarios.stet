@@ -83,24 +83,34 @@ pub fn Runner.permitted<State: Owned, Event: Owned + Equal + Copy>(
     }
   }
 
-  @requested(requests)
-    .filter(request => not @states.any((_, state) => blocks(state, request.event)))
-}
-
-fn Runner.requested<State: Owned, Event: Owned + Equal + Copy>(
-  self,
-  requests: pure fn(State) -> List<Event>,
-) -> List<Request<Event>> {
-  claim every request in result { @has_requesters(request.event, request.requesters, requests) }
-  claim every _, state in @states {
-    every event in requests(state) {
-      any request in result { request.event == event }
-    }
+  var offered = List<Request<Event>>()
+  for candidate in take @candidates(requests, blocks) {
+    if candidate.blocker is none { offered.push(candidate.request) }
   }
 
-  var found = List<Request<Event>>()
+  offered
+}
+
+// A requested event, and a scenario that blocks it, if any does.
+data Candidate<State, Event: Owned> { request: Request<Event>, blocker: read State? }
+
+fn Runner.candidates<State: Owned, Event: Owned + Equal + Copy>(
+  self,
+  requests: pure fn(State) -> List<Event>,
+  blocks: pure fn(State, Event) -> Bool,
+) -> List<Candidate<State, Event>> {
+  claim every candidate in result {
+    @has_requesters(candidate.request.event, candidate.request.requesters, requests)
+  }
+
+  claim @is_tested(result, blocks)
+  claim every _, state in @states {
+    every event in requests(state) { @covers(result, event, blocks) }
+  }
+
+  var found = List<Candidate<State, Event>>()
   for position in 0..@states.size {
-    invariant is_grouped(found)
+    invariant is_grouped(found) and @is_tested(found, blocks)
     invariant every other: Text, wanted: Event {
       lists(found, other, wanted)
         == (@states.position(other) is some(earlier)
@@ -108,17 +118,27 @@ fn Runner.requested<State: Owned, Event: Owned + Equal + Copy>(
           and @is_requester(other, wanted, requests))
     }
 
+    invariant every earlier in 0..position {
+      every event in requests(@states.value_at(earlier)) { @covers(found, event, blocks) }
+    }
+
     name = @states.key_at(position)
     events = requests(@states.value_at(position))
     spec before = found
     for at, event in events {
-      invariant is_grouped(found)
+      invariant is_grouped(found) and @is_tested(found, blocks)
       invariant every other: Text, wanted: Event {
         lists(found, other, wanted)
           == (lists(before, other, wanted) or (other == name and events[..at].has(wanted)))
       }
 
-      add_request(edit found, name, event)
+      invariant every wanted: Event {
+        if @covers(before, wanted, blocks) { @covers(found, wanted, blocks) }
+      }
+
+      invariant every wanted in events[..at] { @covers(found, wanted, blocks) }
+
+      @add_request(edit found, name, event, blocks)
     }
   }
 
@@ -127,25 +147,61 @@ fn Runner.requested<State: Owned, Event: Owned + Equal + Copy>(
 
 // This searches a list because a Map would rule out events that can't be keys, such as those that
 // hold a float.
-fn add_request<Event: Owned + Equal + Copy>(
-  edit found: List<Request<Event>>,
+fn Runner.add_request<State: Owned, Event: Owned + Equal + Copy>(
+  self,
+  edit found: List<Candidate<State, Event>>,
   name: Str,
   event: Event,
+  blocks: pure fn(State, Event) -> Bool,
 ) {
-  claim if is_grouped(old found) { is_grouped(found) }
+  from self
+  proved require is_grouped(found), @is_tested(found, blocks)
+
+  claim is_grouped(found) and @is_tested(found, blocks)
   claim every other: Text, wanted: Event {
     lists(found, other, wanted)
       == (lists(old found, other, wanted) or (other == name and wanted == event))
   }
 
-  at = found.find_where(request => request.event == event) else {
-    found.push(Request { event, requesters: [name] })
+  claim @covers(found, event, blocks)
+  claim every wanted: Event {
+    if @covers(old found, wanted, blocks) { @covers(found, wanted, blocks) }
+  }
+
+  at = found.find_where(candidate => candidate.request.event == event) else {
+    request = Request { event, requesters: [name] }
+    found.push(Candidate { request, blocker: @first_blocker(event, blocks) })
     return
   }
 
   // A scenario's requests are added together, so if it repeats one, its name is the last.
-  edit requesters = found[at].requesters
-  if requesters.last() != name { requesters.push(name) }
+  edit candidate = found[at]
+  if candidate.request.requesters.last() != name { candidate.request.requesters.push(name) }
+
+  // `blocks` may tell equal events apart, as it can 0.0 and -0.0, so this one may be permitted
+  // though the earlier ones aren't. Their blocker nearly always blocks it too, and asking that one
+  // first saves testing each request against every scenario.
+  if candidate.blocker is some(blocker)
+      and not blocks(blocker, event)
+      and @first_blocker(event, blocks) is none {
+    candidate.request.event = event
+    candidate.blocker = none
+  }
+}
+
+fn Runner.first_blocker<State: Owned, Event>(
+  self,
+  event: Event,
+  blocks: pure fn(State, Event) -> Bool,
+) -> read State? {
+  from self
+  claim @is_verdict(result, event, blocks)
+
+  for _, state in @states {
+    if blocks(state, event) { return state }
+  }
+
+  none
 }
 
 pub type Outcome<Event: Owned> = chose(Choice<Event>) | stalled(Stall<Event>)
@@ -340,13 +396,13 @@ fn Runner.explain<State: Owned, Event: Owned + Equal + Copy>(
 ) -> Stall<Event> {
   claim @is_explained_by(result, requests, blocks)
 
-  requested = @requested(requests)
-  if requested.is_empty() { return :no_requests }
+  candidates = @candidates(requests, blocks)
+  if candidates.is_empty() { return :no_requests }
 
-  :all_blocked(requested.map(request => BlockedRequest {
-    event: request.event,
-    requesters: request.requesters,
-    blockers: @blockers(request.event, blocks),
+  :all_blocked(candidates.map(candidate => BlockedRequest {
+    event: candidate.request.event,
+    requesters: candidate.request.requesters,
+    blockers: @blockers(candidate.request.event, blocks),
   }))
 }
 
@@ -473,12 +529,55 @@ pub spec fn Runner.is_explained_by<State: Owned, Event: Owned + Equal>(
   }
 }
 
-spec fn lists<Event: Owned + Equal>(found: [Request<Event>], name: Str, event: Event) -> Bool {
-  any request in found { request.event == event and request.requesters.has(name) }
+spec fn lists<State, Event: Owned + Equal>(
+  found: [Candidate<State, Event>],
+  name: Str,
+  event: Event,
+) -> Bool {
+  any candidate in found {
+    candidate.request.event == event and candidate.request.requesters.has(name)
+  }
 }
 
-spec fn is_grouped<Event: Owned + Equal>(found: [Request<Event>]) -> Bool {
-  (every request in found { request.requesters.size > 0 }) and every i in 0..found.size {
-    every j in 0..i { found[i].event != found[j].event }
+spec fn is_grouped<State, Event: Owned + Equal>(found: [Candidate<State, Event>]) -> Bool {
+  (every candidate in found { candidate.request.requesters.size > 0 })
+    and every i in 0..found.size {
+      every j in 0..i { found[i].request.event != found[j].request.event }
+    }
+}
+
+// Whether `blocker` is a scenario that blocks the event, or is none and none does.
+spec fn Runner.is_verdict<State: Owned, Event>(
+  self,
+  blocker: read State?,
+  event: Event,
+  blocks: pure fn(State, Event) -> Bool,
+) -> Bool {
+  if blocker is some(state) {
+    blocks(state, event) and any _, running in @states { identical(running, state) }
+  } else {
+    not @is_blocked(event, blocks)
+  }
+}
+
+spec fn Runner.is_tested<State: Owned, Event: Owned>(
+  self,
+  found: [Candidate<State, Event>],
+  blocks: pure fn(State, Event) -> Bool,
+) -> Bool {
+  every candidate in found {
+    @is_verdict(candidate.blocker, candidate.request.event, blocks)
+  }
+}
+
+// Whether a candidate stands for the event, and only has a blocker if this very event has one.
+spec fn Runner.covers<State: Owned, Event: Owned + Equal>(
+  self,
+  found: [Candidate<State, Event>],
+  event: Event,
+  blocks: pure fn(State, Event) -> Bool,
+) -> Bool {
+  any candidate in found {
+    candidate.request.event == event and (candidate.blocker is none or @is_blocked(event, blocks))
   }
 }

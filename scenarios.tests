@@ -239,3 +239,19 @@ test "a hundred thousand scenarios can request the same event" {
     and choice.finished.size == 50_000
   expect runner.names()[..2] == ["clock 1", "clock 3"]
 }
+
+// If a step tested each of the requests against each scenario, this would run out of time.
+test "the last of a hundred thousand scenarios can block what they all request" {
+  var runner = Runner<Int>.new()
+  for number in 1..=100_000 { runner.join("clock {number}", number) }
+  outcome = runner.step(
+    _ => [Event.drain],
+    (_, _) => false,
+    (number, _) => number == 100_000,
+    (number, _) => number,
+    first,
+  )
+  expect outcome is :stalled(:all_blocked([blocked]))
+    and blocked.requesters.size == 100_000
+    and blocked.blockers == ["clock 100000"]
+}

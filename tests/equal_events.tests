@@ -1,0 +1,77 @@
+// Two events can be equal, and still be told apart by `blocks`. They count as one event, which is
+// offered as the first of its requests that isn't blocked.
+import scenarios { BlockedRequest, Choice, Outcome, Request, Runner }
+
+type Zero = wants(F64) | no_minus | saw(F64)
+
+test "a block on -0.0 doesn't hold up 0.0, whichever is requested first" {
+  (a, b) = each((-0.0, 0.0), (0.0, -0.0))
+  var runner = Runner<Zero>.new()
+  runner.join("a", :wants(a))
+  runner.join("b", :wants(b))
+  runner.join("guard", :no_minus)
+  outcome = runner.step(
+    state => if state is :wants(event) { [event] } else { [] },
+    (_, _) => false,
+    (state, event) => state is :no_minus and event.bits() >> 63 == 1,
+    (_, event) => :saw(event),
+    scenarios.first,
+  )
+
+  expect outcome is :chose(choice) and choice.event.bits() == 0 and choice.advanced == ["a", "b"]
+  for name in ["a", "b"] {
+    expect runner.state(name) is some(:saw(event)) and event.bits() == 0
+  }
+}
+
+// Two orders are equal if they're for the same dish, whatever their sizes.
+type Dish = soup | stew
+type Portion = small | medium | large
+type Order { dish: Dish, portion: Portion }
+
+Order is Equal {
+  fn equals(self, other: Self) -> Bool { @dish == other.dish }
+}
+
+data Diner { orders: List<Order> = [], forbids: List<Portion> = [] }
+
+fn forbids(diner: Diner, order: Order) -> Bool { diner.forbids.has(order.portion) }
+
+fn step(edit runner: Runner<Diner>) -> Outcome<Order> {
+  runner.step(diner => diner.orders, (_, _) => false, forbids, (_, _) => none, scenarios.first)
+}
+
+test "each dish is offered as its first order that nobody forbids" (diners: List<Diner>) {
+  var runner = Runner<Diner>.new()
+  for at, diner in diners { runner.join("{at}", diner) }
+
+  orders = diners.flat_map(diner => diner.orders)
+  allowed = orders.filter(order => not diners.any(diner => forbids(diner, order)))
+  expected = Set.of(orders.map(order => order.dish))
+    .keys()
+    .filter_map(dish => allowed.first_where(order => order.dish == dish))
+
+  offered = runner.permitted(diner => diner.orders, forbids)
+  expect offered.map(request => (request.event.dish, request.event.portion))
+    == expected.map(order => (order.dish, order.portion))
+  expect (step(edit runner) is :stalled(_)) == allowed.is_empty()
+}
+
+test "equal requests that different scenarios block are only offered once one gets past them all" {
+  var runner = Runner<Diner>.new()
+  runner.join("no large", Diner { forbids: [:large] })
+  runner.join("no small", Diner { forbids: [:small] })
+  runner.join("ann", Diner { orders: [Order { dish: :soup, portion: :small }] })
+  runner.join("bo", Diner { orders: [Order { dish: :soup, portion: :large }] })
+
+  // The stall has the first of the requests, and those that block that one.
+  expect step(edit runner) is :stalled(:all_blocked([blocked]))
+    and blocked.event.portion == :small
+    and blocked.requesters == ["ann", "bo"]
+    and blocked.blockers == ["no small"]
+
+  runner.join("cy", Diner { orders: [Order { dish: :soup, portion: :medium }] })
+  expect step(edit runner) is :chose(choice)
+    and choice.event.portion == :medium
+    and choice.advanced == ["ann", "bo", "cy"]
+}
