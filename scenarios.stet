@@ -111,6 +111,7 @@ fn Runner.candidates<State: Owned, Event: Owned + Equal + Copy>(
   var found = List<Candidate<State, Event>>()
   for position in 0..@states.size {
     invariant is_grouped(found) and @is_tested(found, blocks)
+    invariant @has_names_up_to(found, position - 1)
     invariant every other: Text, wanted: Event {
       lists(found, other, wanted)
         == (@states.position(other) is some(earlier)
@@ -127,6 +128,7 @@ fn Runner.candidates<State: Owned, Event: Owned + Equal + Copy>(
     spec before = found
     for at, event in events {
       invariant is_grouped(found) and @is_tested(found, blocks)
+      invariant @has_names_up_to(found, position)
       invariant every other: Text, wanted: Event {
         lists(found, other, wanted)
           == (lists(before, other, wanted) or (other == name and events[..at].has(wanted)))
@@ -156,8 +158,9 @@ fn Runner.add_request<State: Owned, Event: Owned + Equal + Copy>(
 ) {
   from self
   proved require is_grouped(found), @is_tested(found, blocks)
+  proved require @rank(name) >= 0, @has_names_up_to(found, @rank(name))
 
-  claim is_grouped(found) and @is_tested(found, blocks)
+  claim is_grouped(found) and @is_tested(found, blocks) and @has_names_up_to(found, @rank(name))
   claim every other: Text, wanted: Event {
     lists(found, other, wanted)
       == (lists(old found, other, wanted) or (other == name and wanted == event))
@@ -415,6 +418,16 @@ fn Runner.blockers<State: Owned, Event>(
 
   var names = List<Text>()
   for name, state in @states {
+    invariant @is_in_order(names)
+    invariant every done in names {
+      every later, _ in _rest { @rank(done) < @rank(later) }
+    }
+
+    invariant every other: Text {
+      names.has(other)
+        == (not _rest.has(other) and @state(other) is some(its) and blocks(its, event))
+    }
+
     if blocks(state, event) { names.push(name) }
   }
 
@@ -475,14 +488,16 @@ pub spec fn Runner.is_blocked<State: Owned, Event>(
   any _, state in @states { blocks(state, event) }
 }
 
-// Whether some scenario requests the event, and `names` has exactly those that do.
+// Whether some scenario requests the event, and `names` has exactly those that do, in order.
 pub spec fn Runner.has_requesters<State: Owned, Event: Owned + Equal>(
   self,
   event: Event,
   names: [Text],
   requests: pure fn(State) -> List<Event>,
 ) -> Bool {
-  names.size > 0 and every name: Text { names.has(name) == @is_requester(name, event, requests) }
+  names.size > 0
+    and @is_in_order(names)
+    and every name: Text { names.has(name) == @is_requester(name, event, requests) }
 }
 
 pub spec fn Runner.is_requester<State: Owned, Event: Owned + Equal>(
@@ -494,14 +509,14 @@ pub spec fn Runner.is_requester<State: Owned, Event: Owned + Equal>(
   @state(name) is some(state) and requests(state).has(event)
 }
 
-// Whether `names` has exactly the scenarios that block the event.
+// Whether `names` has exactly the scenarios that block the event, in order.
 pub spec fn Runner.has_blockers<State: Owned, Event>(
   self,
   event: Event,
   names: [Text],
   blocks: pure fn(State, Event) -> Bool,
 ) -> Bool {
-  every name: Text {
+  @is_in_order(names) and every name: Text {
     names.has(name) == (@state(name) is some(state) and blocks(state, event))
   }
 }
@@ -579,5 +594,17 @@ spec fn Runner.covers<State: Owned, Event: Owned + Equal>(
 ) -> Bool {
   any candidate in found {
     candidate.request.event == event and (candidate.blocker is none or @is_blocked(event, blocks))
+  }
+}
+
+// Whether each candidate's requesters are in order, and none has a rank above `last`.
+spec fn Runner.has_names_up_to<State: Owned, Event: Owned>(
+  self,
+  found: [Candidate<State, Event>],
+  last: Int,
+) -> Bool {
+  every candidate in found {
+    @is_in_order(candidate.request.requesters)
+      and every name in candidate.request.requesters { 0 <= @rank(name) <= last }
   }
 }
