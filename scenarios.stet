@@ -83,6 +83,10 @@ pub fn Runner.permitted<State: Owned, Event: Owned + Equal + Copy>(
     }
   }
 
+  claim every i in 0..result.size {
+    every j in 0..i { @precedes(result[j].event, result[i].event, requests) }
+  }
+
   var offered = List<Request<Event>>()
   for candidate in take @candidates(requests, blocks) {
     if candidate.blocker is none { offered.push(candidate.request) }
@@ -103,7 +107,7 @@ fn Runner.candidates<State: Owned, Event: Owned + Equal + Copy>(
     @has_requesters(candidate.request.event, candidate.request.requesters, requests)
   }
 
-  claim @is_tested(result, blocks)
+  claim @is_tested(result, blocks) and @is_sorted(result, requests)
   claim every _, state in @states {
     every event in requests(state) { @covers(result, event, blocks) }
   }
@@ -112,6 +116,11 @@ fn Runner.candidates<State: Owned, Event: Owned + Equal + Copy>(
   for position in 0..@states.size {
     invariant is_grouped(found) and @is_tested(found, blocks)
     invariant @has_names_up_to(found, position - 1)
+    invariant @is_sorted(found, requests)
+    invariant every wanted: Event {
+      holds(found, wanted) == @is_requested_before(wanted, position, 0, requests)
+    }
+
     invariant every other: Text, wanted: Event {
       lists(found, other, wanted)
         == (@states.position(other) is some(earlier)
@@ -129,6 +138,11 @@ fn Runner.candidates<State: Owned, Event: Owned + Equal + Copy>(
     for at, event in events {
       invariant is_grouped(found) and @is_tested(found, blocks)
       invariant @has_names_up_to(found, position)
+      invariant @is_sorted(found, requests)
+      invariant every wanted: Event {
+        holds(found, wanted) == @is_requested_before(wanted, position, at, requests)
+      }
+
       invariant every other: Text, wanted: Event {
         lists(found, other, wanted)
           == (lists(before, other, wanted) or (other == name and events[..at].has(wanted)))
@@ -164,6 +178,12 @@ fn Runner.add_request<State: Owned, Event: Owned + Equal + Copy>(
   claim every other: Text, wanted: Event {
     lists(found, other, wanted)
       == (lists(old found, other, wanted) or (other == name and wanted == event))
+  }
+
+  claim found.size == (old found).size + if holds(old found, event) { 0 } else { 1 }
+  claim every i, candidate in found {
+    candidate.request.event
+      == if i < (old found).size { (old found)[i].request.event } else { event }
   }
 
   claim @covers(found, event, blocks)
@@ -521,6 +541,37 @@ pub spec fn Runner.has_blockers<State: Owned, Event>(
   }
 }
 
+// Whether the events differ, and there's a point at which `a` has been requested but `b` hasn't.
+pub spec fn Runner.precedes<State: Owned, Event: Owned + Equal>(
+  self,
+  a: Event,
+  b: Event,
+  requests: pure fn(State) -> List<Event>,
+) -> Bool {
+  a != b and any rank in 0..@states.size {
+    any count in 0..requests(@states.value_at(rank)).size {
+      @is_requested_before(a, rank, count, requests)
+        and not @is_requested_before(b, rank, count, requests)
+    }
+  }
+}
+
+// Whether the event is requested by a scenario before the one at `rank`, or is among that one's
+// first `count` requests.
+pub spec fn Runner.is_requested_before<State: Owned, Event: Owned + Equal>(
+  self,
+  event: Event,
+  rank: Int,
+  count: Int,
+  requests: pure fn(State) -> List<Event>,
+) -> Bool {
+  any at in 0..@states.size {
+    any i, wanted in requests(@states.value_at(at)) {
+      wanted == event and (at < rank or (at == rank and i < count))
+    }
+  }
+}
+
 pub spec fn Runner.is_explained_by<State: Owned, Event: Owned + Equal>(
   self,
   stall: Stall<Event>,
@@ -536,7 +587,11 @@ pub spec fn Runner.is_explained_by<State: Owned, Event: Owned + Equal>(
         }
       }
 
-      blocked.size > 0 and names_every_request and every request in blocked {
+      is_ordered = every i in 0..blocked.size {
+        every j in 0..i { @precedes(blocked[j].event, blocked[i].event, requests) }
+      }
+
+      blocked.size > 0 and names_every_request and is_ordered and every request in blocked {
         @has_requesters(request.event, request.requesters, requests)
           and @has_blockers(request.event, request.blockers, blocks)
       }
@@ -606,5 +661,21 @@ spec fn Runner.has_names_up_to<State: Owned, Event: Owned>(
   every candidate in found {
     @is_in_order(candidate.request.requesters)
       and every name in candidate.request.requesters { 0 <= @rank(name) <= last }
+  }
+}
+
+spec fn holds<State, Event: Owned + Equal>(found: [Candidate<State, Event>], event: Event) -> Bool {
+  any candidate in found { candidate.request.event == event }
+}
+
+spec fn Runner.is_sorted<State: Owned, Event: Owned + Equal>(
+  self,
+  found: [Candidate<State, Event>],
+  requests: pure fn(State) -> List<Event>,
+) -> Bool {
+  every i in 0..found.size {
+    every j in 0..i {
+      @precedes(found[j].request.event, found[i].request.event, requests)
+    }
   }
 }
