@@ -4,20 +4,22 @@ import ./scenarios { Outcome, Request, Runner }
 
 // A step offers the selector all that's permitted, takes the event that it picks, and only fails if
 // it picks none of them.
-pub fn step_to_position(
+pub fn step_to_position<Event: Owned + Equal + Copy>(
   edit runner: Runner<Int>,
-  requests: pure fn(Int) -> List<Int>,
-  awaits: pure fn(Int, Int) -> Bool,
-  blocks: pure fn(Int, Int) -> Bool,
-  advance: pure fn(Int, Int) -> Int?,
+  requests: pure fn(Int) -> List<Event>,
+  awaits: pure fn(Int, Event) -> Bool,
+  blocks: pure fn(Int, Event) -> Bool,
+  advance: pure fn(Int, Event) -> Int?,
   position: Int,
-  edit offer: List<Request<Int>>,
-) -> Outcome<Int> {
+  edit offer: List<Request<Event>>,
+) -> Outcome<Event> {
   spec permitted = (old runner).permitted(requests, blocks)
 
-  claim if permitted.size > 0 { offer == permitted }
+  claim if permitted.size > 0 { identical(offer, permitted) }
   claim fails == (permitted.size > 0 and not 0 <= position < permitted.size)
-  claim if succeeds and result is :chose(choice) { choice.event == permitted[position].event }
+  claim if succeeds and result is :chose(choice) {
+    identical(choice.event, permitted[position].event)
+  }
 
   runner.step(requests, awaits, blocks, advance, offered => {
     offer = offered
@@ -29,28 +31,26 @@ pub type Change = join(Text, Int) | leave(Text) | step(Int)
 
 // An interlock holds. If a scenario blocks a dangerous event, and still does after each advance,
 // then that event never happens, whichever other scenarios come and go and whatever is selected.
-pub fn run_under_interlock(
+pub fn run_under_interlock<Event: Owned + Equal + Copy>(
   edit runner: Runner<Int>,
-  requests: pure fn(Int) -> List<Int>,
-  awaits: pure fn(Int, Int) -> Bool,
-  blocks: pure fn(Int, Int) -> Bool,
-  advance: pure fn(Int, Int) -> Int?,
-  danger: Int,
+  requests: pure fn(Int) -> List<Event>,
+  awaits: pure fn(Int, Event) -> Bool,
+  blocks: pure fn(Int, Event) -> Bool,
+  advance: pure fn(Int, Event) -> Int?,
+  danger: Event,
   changes: [Change],
-) -> List<Int> {
+) -> List<Event> {
   spec is_guarded = (old runner).state("interlock") is some(state) and blocks(state, danger)
-  spec keeps_blocking = every state: Int, event: Int {
+  spec keeps_blocking = every state: Int, event: Event {
     if blocks(state, danger) { advance(state, event) is some(next) and blocks(next, danger) }
   }
 
-  claim if is_guarded and keeps_blocking { not result.has(danger) }
+  claim if is_guarded and keeps_blocking { lacks(result, danger) }
 
-  var happened = List<Int>()
+  var happened = List<Event>()
   for change in changes {
     invariant if is_guarded and keeps_blocking {
-      runner.state("interlock") is some(state)
-        and blocks(state, danger)
-        and not happened.has(danger)
+      runner.state("interlock") is some(state) and blocks(state, danger) and lacks(happened, danger)
     }
 
     match change {
@@ -66,6 +66,10 @@ pub fn run_under_interlock(
   happened
 }
 
+spec fn lacks<Event>(events: [Event], danger: Event) -> Bool {
+  every event in events { not identical(event, danger) }
+}
+
 // `by_number` neither starves nor favors an event, since consecutive numbers take each in turn.
 pub proof fn by_number_takes_turns(offered: [Request<Int>], number: i128) {
   require not offered.is_empty(), number < i128.max_value()
@@ -73,4 +77,60 @@ pub proof fn by_number_takes_turns(offered: [Request<Int>], number: i128) {
   spec next = scenarios.by_number(offered, number) + 1
 
   claim scenarios.by_number(offered, number + 1) == if next < offered.size { next } else { 0 }
+}
+
+// Generic code is only proved for the types that it's given. So these give the laws, and through
+// them the package, an event type for each way that `==` can behave, with any four functions.
+
+pub fn laws_for_ints(
+  edit runner: Runner<Int>,
+  requests: pure fn(Int) -> List<Int>,
+  awaits: pure fn(Int, Int) -> Bool,
+  blocks: pure fn(Int, Int) -> Bool,
+  advance: pure fn(Int, Int) -> Int?,
+  position: Int,
+  danger: Int,
+  changes: [Change],
+) {
+  var offer = List<Request<Int>>()
+  _ = run_under_interlock(edit runner, requests, awaits, blocks, advance, danger, changes)
+  _ = step_to_position(edit runner, requests, awaits, blocks, advance, position, edit offer)
+}
+
+// 0.0 and -0.0 are equal but can be told apart, and a NaN isn't equal to itself.
+pub fn laws_for_floats(
+  edit runner: Runner<Int>,
+  requests: pure fn(Int) -> List<F64>,
+  awaits: pure fn(Int, F64) -> Bool,
+  blocks: pure fn(Int, F64) -> Bool,
+  advance: pure fn(Int, F64) -> Int?,
+  position: Int,
+  danger: F64,
+  changes: [Change],
+) {
+  var offer = List<Request<F64>>()
+  _ = run_under_interlock(edit runner, requests, awaits, blocks, advance, danger, changes)
+  _ = step_to_position(edit runner, requests, awaits, blocks, advance, position, edit offer)
+}
+
+// Any number of these are equal but can be told apart.
+pub type Tagged { id: Int, tag: Int }
+
+Tagged is Equal {
+  fn equals(self, other: Self) -> Bool { @id == other.id }
+}
+
+pub fn laws_for_own_equals(
+  edit runner: Runner<Int>,
+  requests: pure fn(Int) -> List<Tagged>,
+  awaits: pure fn(Int, Tagged) -> Bool,
+  blocks: pure fn(Int, Tagged) -> Bool,
+  advance: pure fn(Int, Tagged) -> Int?,
+  position: Int,
+  danger: Tagged,
+  changes: [Change],
+) {
+  var offer = List<Request<Tagged>>()
+  _ = run_under_interlock(edit runner, requests, awaits, blocks, advance, danger, changes)
+  _ = step_to_position(edit runner, requests, awaits, blocks, advance, position, edit offer)
 }

@@ -79,7 +79,7 @@ pub fn Runner.permitted<State: Owned, Event: Owned + Equal + Copy>(
   claim every request in result { not @is_blocked(request.event, blocks) }
   claim every _, state in @states {
     every event in requests(state) {
-      @is_blocked(event, blocks) or any request in result { request.event == event }
+      @is_blocked(event, blocks) or any request in result { stands_for(request.event, event) }
     }
   }
 
@@ -88,7 +88,13 @@ pub fn Runner.permitted<State: Owned, Event: Owned + Equal + Copy>(
   }
 
   var offered = List<Request<Event>>()
-  for candidate in take @candidates(requests, blocks) {
+  candidates = @candidates(requests, blocks)
+  spec all = candidates
+  for at, candidate in take candidates {
+    invariant every done in all[..at] {
+      done.blocker is not none or any request in offered { identical(request, done.request) }
+    }
+
     if candidate.blocker is none { offered.push(candidate.request) }
   }
 
@@ -114,7 +120,7 @@ fn Runner.candidates<State: Owned, Event: Owned + Equal + Copy>(
 
   var found = List<Candidate<State, Event>>()
   for position in 0..@states.size {
-    invariant is_grouped(found) and @is_tested(found, blocks)
+    invariant is_grouped(found) and @is_tested(found, blocks) and @are_requested(found, requests)
     invariant @has_names_up_to(found, position - 1)
     invariant @is_sorted(found, requests)
     invariant every wanted: Event {
@@ -136,7 +142,7 @@ fn Runner.candidates<State: Owned, Event: Owned + Equal + Copy>(
     events = requests(@states.value_at(position))
     spec before = found
     for at, event in events {
-      invariant is_grouped(found) and @is_tested(found, blocks)
+      invariant is_grouped(found) and @is_tested(found, blocks) and @are_requested(found, requests)
       invariant @has_names_up_to(found, position)
       invariant @is_sorted(found, requests)
       invariant every wanted: Event {
@@ -154,7 +160,30 @@ fn Runner.candidates<State: Owned, Event: Owned + Equal + Copy>(
 
       invariant every wanted in events[..at] { @covers(found, wanted, blocks) }
 
+      spec earlier = found
+      prove every candidate in earlier {
+        holds(earlier, event) or @precedes(candidate.request.event, event, requests)
+      } by {
+        prove is_like_nan(candidate.request.event) or holds(earlier, candidate.request.event)
+        prove is_like_nan(candidate.request.event)
+          or @is_requested_before(candidate.request.event, position, at, requests)
+        prove not @is_requested_before(event, position, at, requests)
+      }
+
       @add_request(edit found, name, event, blocks)
+      prove every i in 0..found.size {
+        every j in 0..i {
+          @precedes(found[j].request.event, found[i].request.event, requests)
+        }
+      } by {
+        @precedes_alike(
+          earlier[j].request.event,
+          if i < earlier.size { earlier[i].request.event } else { event },
+          found[j].request.event,
+          found[i].request.event,
+          requests,
+        )
+      }
     }
   }
 
@@ -182,8 +211,12 @@ fn Runner.add_request<State: Owned, Event: Owned + Equal + Copy>(
 
   claim found.size == (old found).size + if holds(old found, event) { 0 } else { 1 }
   claim every i, candidate in found {
-    candidate.request.event
-      == if i < (old found).size { (old found)[i].request.event } else { event }
+    if i < (old found).size {
+      identical(candidate.request.event, (old found)[i].request.event)
+        or (identical(candidate.request.event, event) and (old found)[i].request.event == event)
+    } else {
+      identical(candidate.request.event, event)
+    }
   }
 
   claim @covers(found, event, blocks)
@@ -257,12 +290,12 @@ pub fn Runner.step<State: Owned, Event: Owned + Equal + Copy, E>(
 ) -> Outcome<Event> fails BadSelection | E {
   // The chosen event was requested by some scenario, and blocked by none.
   claim if succeeds and result is :chose(choice) {
-    (any _, state in old @states { requests(state).has(choice.event) })
+    (old self).is_requested(choice.event, requests)
       and not (old self).is_blocked(choice.event, blocks)
   }
 
   // Exactly those that requested or awaited it advance, and the result says which.
-  claim if succeeds and result is :chose(choice) {
+  claim if succeeds and result is :chose(choice) and not is_like_nan(choice.event) {
     every name: Text {
       if (old self).state(name) is some(state)
           and (requests(state).has(choice.event) or awaits(state, choice.event)) {
@@ -304,8 +337,6 @@ pub fn Runner.step<State: Owned, Event: Owned + Equal + Copy, E>(
 
   position = select(offered)
   chosen = offered.get(position) else fail BadSelection { position, count: offered.size }
-  prove @is_requester(chosen.requesters[0], chosen.event, requests)
-  prove any _, state in @states { requests(state).has(chosen.event) }
   :chose(@deliver(chosen, awaits, advance))
 }
 
@@ -315,7 +346,7 @@ fn Runner.deliver<State: Owned, Event: Owned + Equal + Copy>(
   awaits: pure fn(State, Event) -> Bool,
   advance: pure fn(State, Event) -> State?,
 ) -> Choice<Event> {
-  claim result.event == chosen.event
+  claim identical(result.event, chosen.event)
   claim every name: Text {
     if (old self).state(name) is some(state)
         and (chosen.requesters.has(name) or awaits(state, chosen.event)) {
@@ -500,6 +531,25 @@ pub spec fn Runner.is_in_order(self, names: [Text]) -> Bool {
   }
 }
 
+// Whether the event isn't equal to itself, so that `==` can't say who requested it.
+pub spec fn is_like_nan<Event: Equal>(event: Event) -> Bool { event != event }
+
+// This is `==`, except that it's also true of two NaNs.
+pub spec fn stands_for<Event: Equal>(listed: Event, requested: Event) -> Bool {
+  listed == requested or identical(listed, requested)
+}
+
+// Whether some scenario requests this very event, and not just one that's equal to it.
+pub spec fn Runner.is_requested<State: Owned, Event: Owned>(
+  self,
+  event: Event,
+  requests: pure fn(State) -> List<Event>,
+) -> Bool {
+  any _, state in @states {
+    any wanted in requests(state) { identical(wanted, event) }
+  }
+}
+
 pub spec fn Runner.is_blocked<State: Owned, Event>(
   self,
   event: Event,
@@ -508,16 +558,19 @@ pub spec fn Runner.is_blocked<State: Owned, Event>(
   any _, state in @states { blocks(state, event) }
 }
 
-// Whether some scenario requests the event, and `names` has exactly those that do, in order.
+// Whether some scenario requests the event, and `names` has exactly those that do, in order. For a
+// NaN, it only says that there are some names, in order.
 pub spec fn Runner.has_requesters<State: Owned, Event: Owned + Equal>(
   self,
   event: Event,
   names: [Text],
   requests: pure fn(State) -> List<Event>,
 ) -> Bool {
-  names.size > 0
+  is_exact = every name: Text { names.has(name) == @is_requester(name, event, requests) }
+  @is_requested(event, requests)
+    and names.size > 0
     and @is_in_order(names)
-    and every name: Text { names.has(name) == @is_requester(name, event, requests) }
+    and (is_exact or is_like_nan(event))
 }
 
 pub spec fn Runner.is_requester<State: Owned, Event: Owned + Equal>(
@@ -542,12 +595,14 @@ pub spec fn Runner.has_blockers<State: Owned, Event>(
 }
 
 // Whether the events differ, and there's a point at which `a` has been requested but `b` hasn't.
+// It says nothing about what follows a NaN.
 pub spec fn Runner.precedes<State: Owned, Event: Owned + Equal>(
   self,
   a: Event,
   b: Event,
   requests: pure fn(State) -> List<Event>,
 ) -> Bool {
+  if is_like_nan(a) { return true }
   a != b and any rank in 0..@states.size {
     any count in 0..requests(@states.value_at(rank)).size {
       @is_requested_before(a, rank, count, requests)
@@ -583,7 +638,7 @@ pub spec fn Runner.is_explained_by<State: Owned, Event: Owned + Equal>(
     :all_blocked(blocked) => {
       names_every_request = every _, state in @states {
         every event in requests(state) {
-          any request in blocked { request.event == event }
+          any request in blocked { stands_for(request.event, event) }
         }
       }
 
@@ -648,7 +703,8 @@ spec fn Runner.covers<State: Owned, Event: Owned + Equal>(
   blocks: pure fn(State, Event) -> Bool,
 ) -> Bool {
   any candidate in found {
-    candidate.request.event == event and (candidate.blocker is none or @is_blocked(event, blocks))
+    stands_for(candidate.request.event, event)
+      and (candidate.blocker is none or @is_blocked(event, blocks))
   }
 }
 
@@ -678,4 +734,26 @@ spec fn Runner.is_sorted<State: Owned, Event: Owned + Equal>(
       @precedes(found[j].request.event, found[i].request.event, requests)
     }
   }
+}
+
+spec fn Runner.are_requested<State: Owned, Event: Owned>(
+  self,
+  found: [Candidate<State, Event>],
+  requests: pure fn(State) -> List<Event>,
+) -> Bool {
+  every candidate in found { @is_requested(candidate.request.event, requests) }
+}
+
+// The order of two events doesn't depend on which of their equals stand for them.
+proof fn Runner.precedes_alike<State: Owned, Event: Owned + Equal>(
+  self,
+  a: Event,
+  b: Event,
+  like_a: Event,
+  like_b: Event,
+  requests: pure fn(State) -> List<Event>,
+) {
+  require stands_for(a, like_a), stands_for(b, like_b), @precedes(a, b, requests)
+
+  claim @precedes(like_a, like_b, requests)
 }
