@@ -122,9 +122,15 @@ fn Runner.candidates<State: Owned, Event: Owned + Equal + Copy>(
   for position in 0..@states.size {
     invariant is_grouped(found) and @is_tested(found, blocks) and @are_requested(found, requests)
     invariant @has_names_up_to(found, position - 1)
-    invariant @is_sorted(found, requests)
-    invariant every wanted: Event {
+
+    // The candidates are just the events requested so far, in the order of their first requests.
+    invariant @is_sorted(found, requests) and every wanted: Event {
       holds(found, wanted) == @is_requested_before(wanted, position, 0, requests)
+    }
+
+    // No request that's permitted is hidden behind an equal one that's blocked.
+    invariant every earlier in 0..position {
+      every event in requests(@states.value_at(earlier)) { @covers(found, event, blocks) }
     }
 
     invariant every other: Text, wanted: Event {
@@ -132,10 +138,6 @@ fn Runner.candidates<State: Owned, Event: Owned + Equal + Copy>(
         == (@states.position(other) is some(earlier)
           and earlier < position
           and @is_requester(other, wanted, requests))
-    }
-
-    invariant every earlier in 0..position {
-      every event in requests(@states.value_at(earlier)) { @covers(found, event, blocks) }
     }
 
     name = @states.key_at(position)
@@ -154,36 +156,14 @@ fn Runner.candidates<State: Owned, Event: Owned + Equal + Copy>(
           == (lists(before, other, wanted) or (other == name and events[..at].has(wanted)))
       }
 
-      invariant every wanted: Event {
-        if @covers(before, wanted, blocks) { @covers(found, wanted, blocks) }
-      }
-
-      invariant every wanted in events[..at] { @covers(found, wanted, blocks) }
-
-      spec earlier = found
-      prove every candidate in earlier {
-        holds(earlier, event) or @precedes(candidate.request.event, event, requests)
+      // An event that's new belongs after all the others.
+      prove every candidate in found {
+        holds(found, event) or @precedes(candidate.request.event, event, requests)
       } by {
-        prove is_like_nan(candidate.request.event) or holds(earlier, candidate.request.event)
-        prove is_like_nan(candidate.request.event)
-          or @is_requested_before(candidate.request.event, position, at, requests)
-        prove not @is_requested_before(event, position, at, requests)
+        prove is_like_nan(candidate.request.event) or holds(found, candidate.request.event)
       }
 
       @add_request(edit found, name, event, blocks)
-      prove every i in 0..found.size {
-        every j in 0..i {
-          @precedes(found[j].request.event, found[i].request.event, requests)
-        }
-      } by {
-        @precedes_alike(
-          earlier[j].request.event,
-          if i < earlier.size { earlier[i].request.event } else { event },
-          found[j].request.event,
-          found[i].request.event,
-          requests,
-        )
-      }
     }
   }
 
@@ -469,16 +449,6 @@ fn Runner.blockers<State: Owned, Event>(
 
   var names = List<Text>()
   for name, state in @states {
-    invariant @is_in_order(names)
-    invariant every done in names {
-      every later, _ in _rest { @rank(done) < @rank(later) }
-    }
-
-    invariant every other: Text {
-      names.has(other)
-        == (not _rest.has(other) and @state(other) is some(its) and blocks(its, event))
-    }
-
     if blocks(state, event) { names.push(name) }
   }
 
@@ -742,18 +712,4 @@ spec fn Runner.are_requested<State: Owned, Event: Owned>(
   requests: pure fn(State) -> List<Event>,
 ) -> Bool {
   every candidate in found { @is_requested(candidate.request.event, requests) }
-}
-
-// The order of two events doesn't depend on which of their equals stand for them.
-proof fn Runner.precedes_alike<State: Owned, Event: Owned + Equal>(
-  self,
-  a: Event,
-  b: Event,
-  like_a: Event,
-  like_b: Event,
-  requests: pure fn(State) -> List<Event>,
-) {
-  require stands_for(a, like_a), stands_for(b, like_b), @precedes(a, b, requests)
-
-  claim @precedes(like_a, like_b, requests)
 }
