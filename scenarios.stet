@@ -3,6 +3,8 @@
 
 pub module
 
+part proofs/candidates
+
 must not panic
 
 // The scenarios that are running, each with its name and its state, in the order that they joined.
@@ -622,94 +624,4 @@ pub spec fn Runner.is_explained_by<State: Owned, Event: Owned + Equal>(
       }
     }
   }
-}
-
-spec fn lists<State, Event: Owned + Equal>(
-  found: [Candidate<State, Event>],
-  name: Str,
-  event: Event,
-) -> Bool {
-  any candidate in found {
-    candidate.request.event == event and candidate.request.requesters.has(name)
-  }
-}
-
-spec fn is_grouped<State, Event: Owned + Equal>(found: [Candidate<State, Event>]) -> Bool {
-  (every candidate in found { candidate.request.requesters.size > 0 })
-    and every i in 0..found.size {
-      every j in 0..i { found[i].request.event != found[j].request.event }
-    }
-}
-
-// Whether `blocker` is a scenario that blocks the event, or is none and none does.
-spec fn Runner.is_verdict<State: Owned, Event>(
-  self,
-  blocker: read State?,
-  event: Event,
-  blocks: pure fn(State, Event) -> Bool,
-) -> Bool {
-  if blocker is some(state) {
-    blocks(state, event) and any _, running in @states { identical(running, state) }
-  } else {
-    not @is_blocked(event, blocks)
-  }
-}
-
-spec fn Runner.is_tested<State: Owned, Event: Owned>(
-  self,
-  found: [Candidate<State, Event>],
-  blocks: pure fn(State, Event) -> Bool,
-) -> Bool {
-  every candidate in found {
-    @is_verdict(candidate.blocker, candidate.request.event, blocks)
-  }
-}
-
-// Whether a candidate stands for the event, and only has a blocker if this very event has one.
-spec fn Runner.covers<State: Owned, Event: Owned + Equal>(
-  self,
-  found: [Candidate<State, Event>],
-  event: Event,
-  blocks: pure fn(State, Event) -> Bool,
-) -> Bool {
-  any candidate in found {
-    stands_for(candidate.request.event, event)
-      and (candidate.blocker is none or @is_blocked(event, blocks))
-  }
-}
-
-// Whether each candidate's requesters are in order, and none has a rank above `last`.
-spec fn Runner.has_names_up_to<State: Owned, Event: Owned>(
-  self,
-  found: [Candidate<State, Event>],
-  last: Int,
-) -> Bool {
-  every candidate in found {
-    @is_in_order(candidate.request.requesters)
-      and every name in candidate.request.requesters { 0 <= @rank(name) <= last }
-  }
-}
-
-spec fn holds<State, Event: Owned + Equal>(found: [Candidate<State, Event>], event: Event) -> Bool {
-  any candidate in found { candidate.request.event == event }
-}
-
-spec fn Runner.is_sorted<State: Owned, Event: Owned + Equal>(
-  self,
-  found: [Candidate<State, Event>],
-  requests: pure fn(State) -> List<Event>,
-) -> Bool {
-  every i in 0..found.size {
-    every j in 0..i {
-      @precedes(found[j].request.event, found[i].request.event, requests)
-    }
-  }
-}
-
-spec fn Runner.are_requested<State: Owned, Event: Owned>(
-  self,
-  found: [Candidate<State, Event>],
-  requests: pure fn(State) -> List<Event>,
-) -> Bool {
-  every candidate in found { @is_requested(candidate.request.event, requests) }
 }
