@@ -432,7 +432,8 @@ fn Runner.explain<State: Owned, Event: Owned + Equal + Copy>(
 ) -> Stall<Event> {
   claim @is_explained_by(result, requests, blocks)
 
-  candidates = @candidates(requests, blocks)
+  // In a stall every request is blocked, so there's no need to search for a first blocker again.
+  candidates = @candidates(requests, (_, _) => true)
   if candidates.is_empty() { return :no_requests }
 
   :all_blocked(candidates.map(candidate => BlockedRequest {
