@@ -13,10 +13,12 @@
 5. A step that chooses nothing changes nothing.
 6. A stall is explained truly and in full: either there were no requests, or here is each one with all its requesters and all its blockers.
 7. Adding or removing a scenario never touches another.
+8. Scenarios stay in the order that they joined, events are listed in the order that they were first requested, and no list has an entry twice.
 
 ## Other rules
 - A scenario's block applies to its own requests too.
 - A scenario only finishes when `advance` returns none. One that requests and awaits nothing stays, and goes on blocking, until it leaves.
 - A name is free again once its scenario has finished or left. A scenario that joins under it goes last in the order.
 - An event that's only awaited never happens, and a stall doesn't mention it.
+- An event that isn't equal to itself, such as a NaN, is a separate event each time that it's requested.
 - A step may call `requests` and `blocks` more than once with the same arguments.

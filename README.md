@@ -85,24 +85,40 @@ A selector is given the permitted events, each with its `requesters`, and return
 Unlike the other four functions, which are pure, your own selector may use ports, for example to ask a player. If it fails, the step passes that failure on, and if its position isn't in the list, the step fails with `BadSelection`. Either way nothing changes.
 
 ## Cost
-A step compares each request with the distinct events before it, and tests each distinct event against the scenarios. With one distinct request each, it takes about a microsecond for 20 scenarios, a millisecond for 1,000, and a tenth of a second for 10,000. A million scenarios that request the same event take a third of a second.
+A step compares each request with the distinct events before it, and tests each distinct event against the scenarios. A repeat of a blocked event is first tested against that event's blocker, and against the rest only if it gets past that one. With one distinct request each, it takes about a microsecond for 20 scenarios, a millisecond for 1,000, and a tenth of a second for 10,000. A million scenarios that request the same event take a third of a second.
 
 ## What's proved
 These hold whatever your four functions and your selector return:
-- A chosen event was requested by some scenario and blocked by none.
-- Exactly the scenarios that requested or awaited it advance, each to the state that `advance` gives it, and the rest are unchanged. The result names those that advanced and finished.
-- A step stalls exactly when no request is permitted. A step that stalls or fails changes nothing.
-- A stall says that there are no requests only if that's so. Otherwise it has every requested event and no other, with exactly its requesters and blockers.
-- `permitted` has exactly the events that are requested and not blocked, with exactly their requesters.
+- A chosen event is the very value that some scenario requested, and no scenario blocks it.
+- Exactly the scenarios that requested an equal event or awaited it advance, each to the state that `advance` gives it, and the rest are unchanged. The result names those that advanced and finished.
+- A step stalls exactly when every request is blocked. A step that stalls or fails changes nothing.
+- A stall says that there are no requests only if that's so. Otherwise it has every requested event and no other, with exactly the scenarios that request an equal event, and exactly those that block the one shown.
+- `permitted` only has events that are requested and not blocked, each with exactly its requesters. It has an equal event for every request that isn't blocked.
 - `join` fails only for a name that's in use, and neither it nor `leave` changes another scenario's state.
+- `names()` has exactly the scenarios that have a `state`, once each. `join` adds its name at the end, and `leave` and `step` keep the remaining names in order.
+- Each list of requesters, of blockers, and of those that advanced or finished is in that order too, with no name twice.
+- `permitted` and a stall list their events in the order that they were first requested, and no two are equal.
 
 These are proved for a selector that returns a position, which may be any number (proved.stet):
 - The selector is offered what `permitted` lists. The step takes the event at that position, and fails only if there's none.
-- While a scenario goes on blocking an event, that event never happens, however many steps are taken and whichever others join or leave.
+- While a scenario goes on blocking an event, that event never happens, however many steps are taken and whichever others join or leave. An equal one that it doesn't block still can.
 
-`by_priority` is proved to pick the first of the highest, and `by_number` to pick a position in the list. The package's own code never panics, unless you call a ready-made selector yourself with an empty list.
+`first` is proved to pick the first, and `by_priority` the first of the highest. `by_number` picks the number modulo the length of the list, so consecutive numbers take each event in turn. The package's own code never panics, unless you call a ready-made selector yourself with an empty list.
 
-The proofs are checked with Int for the states and events, and those of `step` also with the two demos' types and functions. The code is generic, so it's the same for your types. An event that isn't equal to itself, such as a NaN, is outside the proofs.
+### Where the proofs stop
+Generic code is proved one type at a time. These proofs are checked with Int for the states, and with three types of event: Int, F64, and a record whose own `equals` ignores a field. Those of `step` are also checked with the two demos' types and functions, and those of the selectors with Int events.
+
+The code is the same for your types, but it relies on their `==`. If `a == b`, then `b == a` has to hold, and `a` and `b` have to equal the same events. Nothing is promised for an `equals` that breaks this, such as one that allows a tolerance.
+
+An event that isn't equal to itself, such as a NaN, is still only chosen if it's requested and not blocked, and a step still only stalls if every request is blocked. But it isn't proved who's listed as its requesters, who advances on it, where it comes in a list, or how often it's listed.
 
 ## What's only tested
-The order of scenarios, events and names, that no list has an entry twice, that `by_number` spreads its picks evenly, and the text that a stall or a failure prints. tests/model.tests compares the package with a plain model on generated scenarios.
+- That of several equal requests, the one that's offered is the first that isn't blocked, and the one that a stall shows is the first (tests/equal_events.tests).
+- That a scenario which requests a NaN advances on it.
+- That a selector is asked once, and not at all in a stall, and that its own failure reaches the caller.
+- What a failure holds, and the text that a stall or a failure prints.
+- That a step stays fast when 100,000 scenarios request the same event, whether or not it's blocked.
+
+tests/model.tests also compares the package with a plain model, on generated scenarios and on crowds with over a thousand scenarios or events.
+
+Two things are checked at run time: that the selector's position is in the list, and that a ready-made selector's list isn't empty.
