@@ -158,14 +158,36 @@ fn Runner.candidates<State: Owned, Event: Owned + Equal + Copy>(
           == (lists(before, other, wanted) or (other == name and events[..at].has(wanted)))
       }
 
-      // An event that's new belongs after all the others.
-      prove every candidate in found {
-        holds(found, event) or @precedes(candidate.request.event, event, requests)
+      // An event that's new belongs after all the others, since they've been requested by now.
+      spec earlier = found
+      prove every candidate in earlier {
+        holds(earlier, event) or @precedes(candidate.request.event, event, requests)
       } by {
-        prove is_like_nan(candidate.request.event) or holds(found, candidate.request.event)
+        other = candidate.request.event
+        prove is_like_nan(other) or holds(earlier, other)  // It's its own candidate.
+
+        // So it came first.
+        prove is_like_nan(other) or @is_requested_before(other, position, at, requests)
+        prove not @is_requested_before(event, position, at, requests)  // This one has no candidate.
       }
 
       @add_request(edit found, name, event, blocks)
+
+      // An event may have been replaced, but only by an equal one, which has the same place.
+      prove every i in 0..found.size {
+        every j in 0..i {
+          @precedes(found[j].request.event, found[i].request.event, requests)
+        }
+      } by {
+        // The last candidate may be the new one.
+        @precedes_alike(
+          earlier[j].request.event,
+          if i < earlier.size { earlier[i].request.event } else { event },
+          found[j].request.event,
+          found[i].request.event,
+          requests,
+        )
+      }
     }
   }
 

@@ -92,3 +92,17 @@ spec fn Runner.are_requested<State: Owned, Event: Owned>(
 ) -> Bool {
   every candidate in found { @is_requested(candidate.request.event, requests) }
 }
+
+// The order of two events doesn't depend on which of their equals stand for them.
+proof fn Runner.precedes_alike<State: Owned, Event: Owned + Equal>(
+  self,
+  a: Event,
+  b: Event,
+  like_a: Event,
+  like_b: Event,
+  requests: pure fn(State) -> List<Event>,
+) {
+  require stands_for(a, like_a), stands_for(b, like_b), @precedes(a, b, requests)
+
+  claim @precedes(like_a, like_b, requests)
+}
