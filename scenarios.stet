@@ -147,7 +147,7 @@ fn Runner.candidates<State: Owned, Event: Owned + Equal + Copy>(
     spec before = found
     for at, event in events {
       invariant is_grouped(found) and @is_tested(found, blocks) and @are_requested(found, requests)
-      invariant @has_names_up_to(found, position)
+      invariant @has_names_up_to(found, position)  // So this name belongs last in any list.
       invariant @is_sorted(found, requests)
       invariant every wanted: Event {
         holds(found, wanted) == @is_requested_before(wanted, position, at, requests)
