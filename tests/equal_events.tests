@@ -64,14 +64,26 @@ test "equal requests that different scenarios block are only offered once one ge
   runner.join("ann", Diner { orders: [Order { dish: :soup, portion: :small }] })
   runner.join("bo", Diner { orders: [Order { dish: :soup, portion: :large }] })
 
-  // The stall has the first of the requests, and those that block that one.
+  // The stall shows the first of the requests, and names those that block either.
   expect step(edit runner) is :stalled(:all_blocked([blocked]))
     and blocked.event.portion == :small
     and blocked.requesters == ["ann", "bo"]
-    and blocked.blockers == ["no small"]
+    and blocked.blockers == ["no large", "no small"]
 
   runner.join("cy", Diner { orders: [Order { dish: :soup, portion: :medium }] })
   expect step(edit runner) is :chose(choice)
     and choice.event.portion == :medium
     and choice.advanced == ["ann", "bo", "cy"]
+}
+
+test "a stall names the same blockers, whichever of two equal requests comes first" {
+  (a, b) = each((Portion.small, Portion.large), (Portion.large, Portion.small))
+  var runner = Runner<Diner>.new()
+  runner.join("ann", Diner { orders: [Order { dish: :soup, portion: a }] })
+  runner.join("bo", Diner { orders: [Order { dish: :soup, portion: b }] })
+  runner.join("no small", Diner { forbids: [:small] })
+  runner.join("no medium", Diner { forbids: [:medium] })
+  runner.join("no large", Diner { forbids: [:large] })
+  expect step(edit runner) is :stalled(:all_blocked([blocked]))
+    and blocked.blockers == ["no small", "no large"]
 }
