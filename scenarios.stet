@@ -336,6 +336,19 @@ pub fn Runner.step<State: Owned, Event: Owned + Equal + Copy, E>(
     (old self).is_explained_by(stall, requests, blocks)
   }
 
+  // No scenario holds up a request without being named for it.
+  claim if succeeds and result is :stalled(:all_blocked(blocked)) {
+    every name, state in old @states {
+      every _, requester in old @states {
+        every event in requests(requester) {
+          not blocks(state, event) or any request in blocked {
+            stands_for(request.event, event) and request.blockers.has(name)
+          }
+        }
+      }
+    }
+  }
+
   offered = @permitted(requests, blocks)
   if offered.is_empty() { return :stalled(@explain(requests, blocks)) }
 
@@ -470,7 +483,10 @@ fn Runner.blockers<State: Owned, Event>(
   event: Event,
   blocks: pure fn(State, Event) -> Bool,
 ) -> List<Text> {
-  claim @has_blockers(event, result, blocks)
+  claim @is_in_order(result)
+  claim every name: Text {
+    result.has(name) == (@state(name) is some(state) and blocks(state, event))
+  }
 
   var names = List<Text>()
   for name, state in @states {
@@ -577,15 +593,19 @@ pub spec fn Runner.is_requester<State: Owned, Event: Owned + Equal>(
   @state(name) is some(state) and requests(state).has(event)
 }
 
-// Whether `names` has exactly the scenarios that block the event, in order.
-pub spec fn Runner.has_blockers<State: Owned, Event>(
+// Whether `names` has exactly the scenarios that block some request for the event, in order.
+pub spec fn Runner.has_blockers<State: Owned, Event: Owned + Equal>(
   self,
   event: Event,
   names: [Text],
+  requests: pure fn(State) -> List<Event>,
   blocks: pure fn(State, Event) -> Bool,
 ) -> Bool {
   @is_in_order(names) and every name: Text {
-    names.has(name) == (@state(name) is some(state) and blocks(state, event))
+    names.has(name)
+      == (@state(name) is some(state) and any _, requester in @states {
+        any wanted in requests(requester) { stands_for(event, wanted) and blocks(state, wanted) }
+      })
   }
 }
 
@@ -643,7 +663,7 @@ pub spec fn Runner.is_explained_by<State: Owned, Event: Owned + Equal>(
 
       blocked.size > 0 and names_every_request and is_ordered and every request in blocked {
         @has_requesters(request.event, request.requesters, requests)
-          and @has_blockers(request.event, request.blockers, blocks)
+          and @has_blockers(request.event, request.blockers, requests, blocks)
       }
     }
   }

@@ -87,3 +87,29 @@ test "a stall names the same blockers, whichever of two equal requests comes fir
   expect step(edit runner) is :stalled(:all_blocked([blocked]))
     and blocked.blockers == ["no small", "no large"]
 }
+
+test "a stall names for each dish just those that forbid some order of it" (diners: List<Diner>) {
+  // The kitchen makes sure of a stall.
+  everyone = diners + [Diner { forbids: [:small, :medium, :large] }]
+  var runner = Runner<Diner>.new()
+  for at, diner in everyone { runner.join("{at}", diner) }
+
+  orders = diners.flat_map(diner => diner.orders)
+  :stalled(:all_blocked(blocked)) = step(edit runner) else {
+    expect orders.is_empty()
+    return
+  }
+
+  expect blocked.map(request => request.event.dish)
+    == Set.of(orders.map(order => order.dish)).keys()
+  for request in blocked {
+    var expected = List<Text>()
+    for at, diner in everyone {
+      if orders.any(order => order.dish == request.event.dish and forbids(diner, order)) {
+        expected.push("{at}")
+      }
+    }
+
+    expect request.blockers == expected
+  }
+}
