@@ -3,7 +3,7 @@
 ## Open questions about the spec
 - **What if the selector picks something that it wasn't offered?** The spec only says that the guarantee holds whatever the selector does. The step fails and nothing changes. Choosing another event for it would hide the bug, and calling it a stall would be untrue.
 - **How does an event from outside get in, such as a player's move?** The spec says that every chosen event was requested by a scenario, so there's no other way in. The caller joins a scenario that requests it once, and it can be blocked like any other.
-- **What if two events are equal, but `blocks` tells them apart,** as it can 0.0 and -0.0? The spec doesn't say when two events are the same, so `==` decides, and they count as one. That event is permitted if any of its requests is blocked by none, and the first such request is the one that happens. All its requesters advance, even one whose own version was blocked. If every version is blocked, the stall shows the first, with all the requesters and with that version's blockers, so it leaves out a scenario that only blocks a later one. Keeping the versions apart would mean testing every request against every scenario. The spec allows that, but a step with 100,000 requesters of one event would go from milliseconds to ten billion calls of `blocks`.
+- **What if two events are equal, but `blocks` tells them apart,** as it can 0.0 and -0.0? The spec doesn't say when two events are the same, so `==` decides, and they count as one. That event is permitted if any of its requests is blocked by none, and the first such request is the one that happens. All its requesters advance, even one whose own version was blocked. If every version is blocked, the stall shows the first, with the requesters and the blockers of them all.
 
 ## Rules that must always hold
 1. Nothing happens that no scenario asked for, whatever the selector does.

@@ -69,7 +69,7 @@ A step returns one of these:
 
 An event can be of any type that you can copy and compare with `==`, and equal events count as one. A stall can be printed if its events can.
 
-Equal events may still differ, as 0.0 and -0.0 do, or two records with their own `equals`. The event is then offered as the first of its requests that no scenario blocks, and all its requesters advance on that one. If they're all blocked, the stall shows the first, and that one's blockers. To keep such requests apart, use a type in which they aren't equal.
+Equal events may still differ, as 0.0 and -0.0 do, or two records with their own `equals`. The event is then offered as the first of its requests that no scenario blocks, and all its requesters advance on that one. If they're all blocked, the stall shows the first, and names every scenario that blocks any of them. To keep such requests apart, use a type in which they aren't equal.
 
 To bring in an event from outside, such as a player's move, join a scenario that requests it once and then finishes. If it's blocked, it waits until it isn't, so `leave` it to refuse the move.
 
@@ -87,12 +87,14 @@ Unlike the other four functions, which are pure, your own selector may use ports
 ## Cost
 A step compares each request with the distinct events before it, and tests each distinct event against the scenarios. A repeat of a blocked event is first tested against that event's blocker, and against the rest only if it gets past that one. With one distinct request each, it takes about a microsecond for 20 scenarios, a millisecond for 1,000, and a tenth of a second for 10,000. A million scenarios that request the same event take a third of a second.
 
+A stall costs more, since it tests every request against every scenario to find all the blockers. If they all request the same event, that takes under a millisecond for 1,000 scenarios, and 3 seconds for 100,000. To see whether a large system has stalled without asking why, call `permitted`.
+
 ## What's proved
 These hold whatever your four functions and your selector return:
 - A chosen event is the very value that some scenario requested, and no scenario blocks it.
 - Exactly the scenarios that requested an equal event or awaited it advance, each to the state that `advance` gives it, and the rest are unchanged. The result names those that advanced and finished.
 - A step stalls exactly when every request is blocked. A step that stalls or fails changes nothing.
-- A stall says that there are no requests only if that's so. Otherwise it has every requested event and no other, with exactly the scenarios that request an equal event, and exactly those that block the one shown.
+- A stall says that there are no requests only if that's so. Otherwise it has every requested event and no other, with exactly the scenarios that request an equal event, and exactly those that block any of those requests.
 - `permitted` only has events that are requested and not blocked, each with exactly its requesters. It has an equal event for every request that isn't blocked.
 - `join` fails only for a name that's in use, and neither it nor `leave` changes another scenario's state.
 - `names()` has exactly the scenarios that have a `state`, once each. `join` adds its name at the end, and `leave` and `step` keep the remaining names in order.
@@ -117,7 +119,7 @@ An event that isn't equal to itself, such as a NaN, is still only chosen if it's
 - That a scenario which requests a NaN advances on it.
 - That a selector is asked once, and not at all in a stall, and that its own failure reaches the caller.
 - What a failure holds, and the text that a stall or a failure prints.
-- That a step stays fast when 100,000 scenarios request the same event, whether or not it's blocked.
+- That a step which chooses an event stays fast when 100,000 scenarios request the same one, whether or not that one is blocked. test/large_stall.stet runs a stall of that size.
 
 tests/model.tests also compares the package with a plain model, on generated scenarios and on crowds with over a thousand scenarios or events.
 

@@ -240,18 +240,19 @@ test "a hundred thousand scenarios can request the same event" {
   expect runner.names()[..2] == ["clock 1", "clock 3"]
 }
 
-// If a step tested each of the requests against each scenario, this would run out of time.
+// If choosing tested each of the requests against each scenario, this would run out of time. A
+// stall does have to, so test/large_stall.stet tries that in an optimized build.
 test "the last of a hundred thousand scenarios can block what they all request" {
   var runner = Runner<Int>.new()
   for number in 1..=100_000 { runner.join("clock {number}", number) }
+  expect runner.permitted(_ => [Event.drain], (number, _) => number == 100_000).is_empty()
+
   outcome = runner.step(
-    _ => [Event.drain],
+    number => if number == 1 { [Event.drain, Event.cold] } else { [Event.drain] },
     (_, _) => false,
-    (number, _) => number == 100_000,
+    (number, event) => number == 100_000 and event == :drain,
     (number, _) => number,
     first,
   )
-  expect outcome is :stalled(:all_blocked([blocked]))
-    and blocked.requesters.size == 100_000
-    and blocked.blockers == ["clock 100000"]
+  expect outcome == :chose(Choice { event: :cold, advanced: ["clock 1"], finished: [] })
 }
