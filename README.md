@@ -116,7 +116,7 @@ An event that isn't equal to itself, such as a NaN, is still only chosen if it's
 
 ## What's only tested
 - That of several equal requests, the one that's offered is the first that isn't blocked, and the one that a stall shows is the first (tests/equal_events.tests).
-- That a scenario which requests a NaN advances on it.
+- That each request for a NaN is listed in its place with its one requester, and advances just that scenario and those that await it (tests/floats.tests).
 - That a selector is asked once, and not at all in a stall, and that its own failure reaches the caller.
 - What a failure holds, and the text that a stall or a failure prints.
 - That a step which chooses an event stays fast when 100,000 scenarios request the same one, whether or not that one is blocked. test/large_stall.stet runs a stall of that size.
