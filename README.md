@@ -69,7 +69,9 @@ A step returns one of these:
 
 An event can be of any type that you can copy and compare with `==`, and equal events count as one. A stall can be printed if its events can.
 
-Equal events may still differ, as 0.0 and -0.0 do, or two records with their own `equals`. The event is then offered as the first of its requests that no scenario blocks, and all its requesters advance on that one. If they're all blocked, the stall shows the first, and names every scenario that blocks any of them. To keep such requests apart, use a type in which they aren't equal.
+Equal events may still differ, as 0.0 and -0.0 do, or two Sets in different orders, or two records with their own `equals`. The event is then offered as the first of its requests that no scenario blocks, and all its requesters advance on that one. If they're all blocked, the stall shows the first, and names every scenario that blocks any of them. To keep such requests apart, use a type in which they aren't equal.
+
+An event that holds a NaN isn't equal to itself, so each request for it is a separate event, and happens separately.
 
 To bring in an event from outside, such as a player's move, join a scenario that requests it once and then finishes. If it's blocked, it waits until it isn't, so `leave` it to refuse the move.
 
@@ -85,9 +87,11 @@ A selector is given the permitted events, each with its `requesters`, and return
 Unlike the other four functions, which are pure, your own selector may use ports, for example to ask a player. If it fails, the step passes that failure on, and if its position isn't in the list, the step fails with `BadSelection`. Either way nothing changes.
 
 ## Cost
-A step compares each request with the distinct events before it, and tests each distinct event against the scenarios. A repeat of a blocked event is first tested against that event's blocker, and against the rest only if it gets past that one. With one distinct request each, it takes about a microsecond for 20 scenarios, a millisecond for 1,000, and a tenth of a second for 10,000. A million scenarios that request the same event take a third of a second.
+A step compares each request with the distinct events before it, and tests each distinct event against the scenarios. A repeat of a blocked event is first tested against that event's blocker, and against the rest only if it gets past that one. With one distinct request each, it takes about a microsecond for 20 scenarios, a millisecond for 1,000, and a tenth of a second for 10,000. A million scenarios that request the same event take a third of a second. 100,000 distinct events take about 8 seconds, even if one scenario requests them all.
 
 A stall costs more, since it tests every request against every scenario to find all the blockers. If they all request the same event, that takes under a millisecond for 1,000 scenarios, and 3 seconds for 100,000. To see whether a large system has stalled without asking why, call `permitted`.
+
+`leave` visits every scenario, so calling it for each of 10,000 takes a third of a second, and for each of 100,000 about 40 seconds. To end a crowd at once, have them await an event and finish on it.
 
 ## What's proved
 These hold whatever your four functions and your selector return:
