@@ -3,7 +3,7 @@
 
 pub module
 
-part proofs/candidates
+part search, proofs/candidates
 
 must not panic
 

@@ -1,0 +1,129 @@
+// Searches every run of a system for trouble, by trying each permitted event at each step.
+part of scenarios
+
+// What a search found. A situation is the running scenarios' names and states.
+pub type Answer<State: Owned, Event: Owned> =
+  | bad(Run<State, Event>)
+  // Every situation was seen, and there are this many.
+  | all_clear(Int)
+  | gave_up(Coverage)
+
+// Some events in order, and the situation that they lead to. `positions` has what a selector
+// returns to take each one, since `==` can't find an event that holds a NaN.
+pub data Run<State: Owned, Event: Owned> {
+  events: List<Event>,
+  positions: List<Int>,
+  situation: Runner<State>,
+}
+
+// How many situations were looked at. They cover every run of up to `run_length` events.
+pub data Coverage { situations: Int, run_length: Int }
+
+pub data BadLimit { limit: Int }
+
+BadLimit is Shown {
+  fn text(self) -> Text { "a search's limit has to be at least 1, but was {@limit}" }
+}
+
+// Looks at up to `limit` of the situations that steps can reach from this one, and reports the
+// first that has a problem. Shorter runs come first, and then those whose first differing event is
+// offered earlier.
+pub fn Runner.search<State: Owned + Key + Copy, Event: Owned + Equal + Copy>(
+  self,
+  requests: pure fn(State) -> List<Event>,
+  awaits: pure fn(State, Event) -> Bool,
+  blocks: pure fn(State, Event) -> Bool,
+  advance: pure fn(State, Event) -> State?,
+  limit: Int,
+  is_bad: pure fn(Runner<State>) -> Bool,
+) -> Answer<State, Event> fails BadLimit {
+  if limit < 1 { fail BadLimit { limit } }
+
+  var atlas = Atlas<State, Event>.new(self), at = 0
+  while at < atlas.size() {
+    if at == limit {
+      // This is the shortest run that ends in a situation which wasn't looked at.
+      run_length = atlas.run_to(at).events.size - 1
+      return :gave_up(Coverage { situations: limit, run_length })
+    }
+
+    situation = atlas.situation(at)
+    if is_bad(situation) { return :bad(atlas.run_to(at)) }
+
+    offered = situation.permitted(requests, blocks)
+    for position, chosen in offered {
+      // One situation beyond the limit is enough to show that there are more.
+      if atlas.size() > limit { break }
+      atlas.add(at, position, situation.after(chosen, awaits, advance))
+    }
+
+    at += 1
+  }
+
+  :all_clear(atlas.size())
+}
+
+// What a step would do, and the situation that it would leave.
+data Move<State: Owned, Event: Owned> { choice: Choice<Event>, situation: Runner<State> }
+
+fn Runner.after<State: Owned + Copy, Event: Owned + Equal + Copy>(
+  self,
+  chosen: Request<Event>,
+  awaits: pure fn(State, Event) -> Bool,
+  advance: pure fn(State, Event) -> State?,
+) -> Move<State, Event> {
+  var situation = copy self
+  choice = situation.deliver(chosen, awaits, advance)
+  Move { choice, situation }
+}
+
+// The situations that a search has reached, numbered from 0 in the order that it reached them.
+//
+// A Map can't be a key, so each situation is kept as a list of its entries. Nobody joins during a
+// search, so the same scenarios always come in the same order.
+type Atlas<State: Owned + Key, Event: Owned> {
+  arrivals: Map<List<MapEntry<Text, State>>, Arrival<Event>?>,
+}
+
+// The step that first reached a situation. The start has none.
+data Arrival<Event: Owned> { source: Int, position: Int, event: Event }
+
+fn Atlas.new<State: Owned + Key + Copy, Event: Owned>(start: Runner<State>) -> Atlas<State, Event> {
+  var atlas = Atlas<State, Event> { arrivals: Map() }
+  atlas.arrivals[start.states.entry_list()] = none
+  atlas
+}
+
+fn Atlas.size(self) -> Int { @arrivals.size }
+
+fn Atlas.situation<State: Owned + Key + Copy, Event: Owned>(self, at: Int) -> Runner<State> {
+  var states = Map<Text, State>()
+  for entry in @arrivals.key_at(at) { states[entry.key] = entry.value }
+  Runner { states }
+}
+
+// Records the move that's offered at `position` in the situation numbered `source`.
+fn Atlas.add<State: Owned + Key + Copy, Event: Owned + Copy>(
+  edit self,
+  source: Int,
+  position: Int,
+  move: Move<State, Event>,
+) {
+  arrival = Arrival { source, position, event: move.choice.event }
+  _ = @arrivals.position_or_insert(move.situation.states.entry_list(), arrival)
+}
+
+// Returns the first run that reaches a situation.
+fn Atlas.run_to<State: Owned + Key + Copy, Event: Owned + Copy>(
+  self,
+  end: Int,
+) -> Run<State, Event> {
+  var events = List<Event>(), positions = List<Int>(), at = end
+  while @arrivals.value_at(at) is some(arrival) {
+    events.push(arrival.event)
+    positions.push(arrival.position)
+    at = arrival.source
+  }
+
+  Run { events: events.reversed(), positions: positions.reversed(), situation: @situation(end) }
+}
