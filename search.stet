@@ -4,6 +4,7 @@ part of scenarios
 // What a search found. A situation is the running scenarios' names and states.
 pub type Answer<State: Owned, Event: Owned> =
   | bad(Run<State, Event>)
+  | stalled(Jam<State, Event>)
   // Every situation was seen, and there are this many.
   | all_clear(Int)
   | gave_up(Coverage)
@@ -14,6 +15,13 @@ pub data Run<State: Owned, Event: Owned> {
   events: List<Event>,
   positions: List<Int>,
   situation: Runner<State>,
+}
+
+// A run that ends in a stall, and the scenarios that owe work there, in the order that they joined.
+pub data Jam<State: Owned, Event: Owned> {
+  run: Run<State, Event>,
+  owing: List<Text>,
+  stall: Stall<Event>,
 }
 
 // How many situations were looked at. They cover every run of up to `run_length` events.
@@ -36,6 +44,7 @@ pub fn Runner.search<State: Owned + Key + Copy, Event: Owned + Equal + Copy>(
   advance: pure fn(State, Event) -> State?,
   limit: Int,
   is_bad: pure fn(Runner<State>) -> Bool,
+  owes_work: pure fn(State) -> Bool,
 ) -> Answer<State, Event> fails BadLimit {
   if limit < 1 { fail BadLimit { limit } }
 
@@ -51,6 +60,14 @@ pub fn Runner.search<State: Owned + Key + Copy, Event: Owned + Equal + Copy>(
     if is_bad(situation) { return :bad(atlas.run_to(at)) }
 
     offered = situation.permitted(requests, blocks)
+    if offered.is_empty() {
+      owing = situation.owing(owes_work)
+      if not owing.is_empty() {
+        stall = situation.explain(requests, blocks)
+        return :stalled(Jam { run: atlas.run_to(at), owing, stall })
+      }
+    }
+
     for position, chosen in offered {
       // One situation beyond the limit is enough to show that there are more.
       if atlas.size() > limit { break }
@@ -61,6 +78,15 @@ pub fn Runner.search<State: Owned + Key + Copy, Event: Owned + Equal + Copy>(
   }
 
   :all_clear(atlas.size())
+}
+
+fn Runner.owing(self, owes_work: pure fn(State) -> Bool) -> List<Text> {
+  var names = List<Text>()
+  for name, state in @states {
+    if owes_work(state) { names.push(name) }
+  }
+
+  names
 }
 
 // What a step would do, and the situation that it would leave.

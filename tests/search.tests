@@ -1,28 +1,54 @@
 // The search, on small systems whose answers are known.
-import scenarios { Answer, BadLimit, Coverage, Runner }
+import scenarios { Answer, BadLimit, BlockedRequest, Coverage, Runner }
 
 type Scenario =
   // Requests its events one after another, and then finishes.
   | sequence(List<Text>)
   // Requests "tick" for ever, and counts each one.
   | counter(Int)
+  // Blocks one of "hot" and "cold" until the other has happened, and then swaps them.
+  | hold_back(Text)
+  // Blocks taking its item while that's held.
+  | lock(Text, Bool)
+  // Only awaits "knock".
+  | porter
 
 fn requests(scenario: Scenario) -> List<Text> {
   match scenario {
     :sequence(events) => events.first_items(1)
     :counter(_) => ["tick"]
+    :hold_back(_) | :lock(_, _) | :porter => []
   }
 }
 
-fn awaits(_scenario: Scenario, _event: Text) -> Bool { false }
-fn blocks(_scenario: Scenario, _event: Text) -> Bool { false }
+fn awaits(scenario: Scenario, event: Text) -> Bool {
+  match scenario {
+    :hold_back(_) => true
+    :lock(item, _) => event.ends_with(item)
+    :porter => event == "knock"
+    else => false
+  }
+}
 
-fn advance(scenario: Scenario, _event: Text) -> Scenario? {
+fn blocks(scenario: Scenario, event: Text) -> Bool {
+  match scenario {
+    :hold_back(held) => event == held
+    :lock(item, is_held) => is_held and event.ends_with("takes {item}")
+    else => false
+  }
+}
+
+fn advance(scenario: Scenario, event: Text) -> Scenario? {
   match scenario {
     :sequence(events) => if events.size > 1 { :sequence(events[1..]) } else { none }
     :counter(count) => :counter(count + 1)
+    :hold_back(_) => :hold_back(event)
+    :lock(item, _) => :lock(item, event.contains("takes"))
+    :porter => none
   }
 }
+
+fn is_sequence(scenario: Scenario) -> Bool { scenario is :sequence(_) }
 
 fn runner_of(cast: [(Str, Scenario)]) -> Runner<Scenario> {
   var runner = Runner<Scenario>.new()
@@ -39,7 +65,14 @@ fn search_for(
   is_bad: pure fn(Runner<Scenario>) -> Bool,
   limit: Int = 1_000,
 ) -> Answer<Scenario, Text> {
-  runner.search(requests, awaits, blocks, advance, limit, is_bad)
+  runner.search(requests, awaits, blocks, advance, limit, is_bad, is_sequence)
+}
+
+fn search_with_all_owing(
+  runner: Runner<Scenario>,
+  is_bad: pure fn(Runner<Scenario>) -> Bool,
+) -> Answer<Scenario, Text> {
+  runner.search(requests, awaits, blocks, advance, 1_000, is_bad, _ => true)
 }
 
 // Each is a sequence of one event, which is its name in lower case.
@@ -95,4 +128,101 @@ test "a length of run is only covered once all its situations have been looked a
 test "a search that has met more situations than its limit still looks at those within it" {
   expect search_for(letters(["A", "B", "C"]), now => now.state("B") is none, 3) is :bad(run)
     and run.events == ["b"]
+}
+
+fn bath(colds: Size) -> Runner<Scenario> {
+  runner_of([
+    ("hot tap", :sequence(["hot", "hot", "hot"])),
+    ("cold tap", :sequence(List<Text>.filled(colds, "cold"))),
+    ("alternate", :hold_back("hot")),
+  ])
+}
+
+test "the bath stalls with hot water still owed, and the runner is left as it was" {
+  runner = bath(colds: 2)
+  :stalled(jam) = search(runner) else panic("it didn't stall")
+  expect jam.run.events == ["cold", "hot", "cold", "hot"] and jam.owing == ["hot tap"]
+  expect jam.stall == :all_blocked([
+    BlockedRequest { event: "hot", requesters: ["hot tap"], blockers: ["alternate"] },
+  ])
+
+  expect runner.names() == ["hot tap", "cold tap", "alternate"]
+  expect runner.state("hot tap") == :sequence(["hot", "hot", "hot"])
+    and runner.state("cold tap") == :sequence(["cold", "cold"])
+    and runner.state("alternate") == :hold_back("hot")
+}
+
+test "with enough cold water the bath is all clear, if the limit lets the search see that" {
+  expect search(bath(colds: 3), 7) is :all_clear(7)
+  expect search(bath(colds: 3), 6) is :gave_up(Coverage { situations: 6, run_length: 5 })
+  expect search(bath(colds: 3), 0) fails BadLimit { limit: 0 }
+}
+
+test "a stall in the last situation within the limit is reported" {
+  expect search(bath(colds: 2), 5) is :stalled(_)
+  expect search(bath(colds: 2), 4) is :gave_up(Coverage { situations: 4, run_length: 3 })
+}
+
+fn recipe(name: Str, outer: Str, inner: Str) -> Scenario {
+  :sequence([
+    "{name} takes {outer}",
+    "{name} takes {inner}",
+    "{name} frees {inner}",
+    "{name} frees {outer}",
+  ])
+}
+
+// Syrup takes the tank and then the pump. Brine takes `outer` and then `inner`.
+fn plant(outer: Str, inner: Str) -> Runner<Scenario> {
+  runner_of([
+    ("syrup", recipe("syrup", "tank", "pump")),
+    ("brine", recipe("brine", outer, inner)),
+    ("tank lock", :lock("tank", false)),
+    ("pump lock", :lock("pump", false)),
+  ])
+}
+
+const crossed_requests: List<BlockedRequest<Text>> = [
+  BlockedRequest { event: "syrup takes pump", requesters: ["syrup"], blockers: ["pump lock"] },
+  BlockedRequest { event: "brine takes tank", requesters: ["brine"], blockers: ["tank lock"] },
+]
+
+test "the search finds a deadlock that always picking the first event misses" {
+  var runner = plant("pump", "tank")
+  :stalled(jam) = search(runner) else panic("it didn't stall")
+  expect jam.run.events == ["syrup takes tank", "brine takes pump"]
+  expect jam.owing == ["syrup", "brine"] and jam.stall == :all_blocked(crossed_requests)
+
+  while runner.step(requests, awaits, blocks, advance, scenarios.first) is :chose(_) {}
+  expect runner.names() == ["tank lock", "pump lock"]
+}
+
+test "the caller can take steps from the situation that's reported" {
+  :stalled(jam) = search(plant("pump", "tank")) else panic("it didn't stall")
+  var runner = copy jam.run.situation
+  expect runner.step(requests, awaits, blocks, advance, scenarios.first) == :stalled(jam.stall)
+  expect runner.leave("pump lock")
+  expect runner.step(requests, awaits, blocks, advance, scenarios.first) is :chose(choice)
+    and choice.event == "syrup takes pump"
+}
+
+test "recipes that take their locks in the same order are all clear" {
+  expect search(plant("tank", "pump")) is :all_clear(16)
+}
+
+fn door() -> Runner<Scenario> {
+  runner_of([("bell", :sequence(["ring"])), ("porter", :porter)])
+}
+
+test "a stall is only a problem if some scenario owes work" {
+  expect search(door()) is :all_clear(2)
+  expect search_with_all_owing(door(), _ => false) is :stalled(jam)
+    and jam.run.events == ["ring"]
+    and jam.owing == ["porter"]
+    and jam.stall == :no_requests
+}
+
+test "a situation that's both bad and stalled is bad" {
+  expect search_with_all_owing(door(), now => now.state("bell") is none) is :bad(run)
+    and run.events == ["ring"]
 }
