@@ -5,6 +5,7 @@ part of scenarios
 pub type Answer<State: Owned, Event: Owned> =
   | bad(Run<State, Event>)
   | stalled(Jam<State, Event>)
+  | starved(Starvation<State, Event>)
   // Every situation was seen, and there are this many.
   | all_clear(Int)
   | gave_up(Coverage)
@@ -22,6 +23,14 @@ pub data Jam<State: Owned, Event: Owned> {
   run: Run<State, Event>,
   owing: List<Text>,
   stall: Stall<Event>,
+}
+
+// A run after which the `starved` scenarios owe work and can never advance, though other events go
+// on. `blocked` has each event that they request, as a stall would list it.
+pub data Starvation<State: Owned, Event: Owned> {
+  run: Run<State, Event>,
+  starved: List<Text>,
+  blocked: List<BlockedRequest<Event>>,
 }
 
 // How many situations were looked at. They cover every run of up to `run_length` events.
@@ -77,7 +86,10 @@ pub fn Runner.search<State: Owned + Key + Copy, Event: Owned + Equal + Copy>(
     at += 1
   }
 
-  :all_clear(atlas.size())
+  (end, starved) = atlas.first_starved(owes_work) else return :all_clear(atlas.size())
+  run = atlas.run_to(end)
+  blocked = run.situation.requests_of(starved, requests, blocks)
+  :starved(Starvation { run, starved, blocked })
 }
 
 fn Runner.owing(self, owes_work: pure fn(State) -> Bool) -> List<Text> {
@@ -87,6 +99,18 @@ fn Runner.owing(self, owes_work: pure fn(State) -> Bool) -> List<Text> {
   }
 
   names
+}
+
+// Returns what a stall would say about the events that any of these scenarios request.
+fn Runner.requests_of<State: Owned, Event: Owned + Equal + Copy>(
+  self,
+  names: [Text],
+  requests: pure fn(State) -> List<Event>,
+  blocks: pure fn(State, Event) -> Bool,
+) -> List<BlockedRequest<Event>> {
+  :all_blocked(listed) = @explain(requests, blocks) else return []
+  wanted = Set.of(names)
+  listed.filter(request => request.requesters.any(name => wanted.has(name)))
 }
 
 // What a step would do, and the situation that it would leave.
@@ -109,13 +133,17 @@ fn Runner.after<State: Owned + Copy, Event: Owned + Equal + Copy>(
 // search, so the same scenarios always come in the same order.
 type Atlas<State: Owned + Key, Event: Owned> {
   arrivals: Map<List<MapEntry<Text, State>>, Arrival<Event>?>,
+  // For each situation, those from which one step leads to it.
+  sources: List<List<Int>>,
+  // For each scenario, the situations in which some step advances it.
+  advances: Map<Text, Set<Int>>,
 }
 
 // The step that first reached a situation. The start has none.
 data Arrival<Event: Owned> { source: Int, position: Int, event: Event }
 
 fn Atlas.new<State: Owned + Key + Copy, Event: Owned>(start: Runner<State>) -> Atlas<State, Event> {
-  var atlas = Atlas<State, Event> { arrivals: Map() }
+  var atlas = Atlas<State, Event> { arrivals: Map(), sources: [[]], advances: Map() }
   atlas.arrivals[start.states.entry_list()] = none
   atlas
 }
@@ -136,7 +164,10 @@ fn Atlas.add<State: Owned + Key + Copy, Event: Owned + Copy>(
   move: Move<State, Event>,
 ) {
   arrival = Arrival { source, position, event: move.choice.event }
-  _ = @arrivals.position_or_insert(move.situation.states.entry_list(), arrival)
+  target = @arrivals.position_or_insert(move.situation.states.entry_list(), arrival)
+  if target == @sources.size { @sources.push([]) }
+  @sources[target].push(source)
+  for name in move.choice.advanced { @advances.get_or_insert(name, Set()).add(source) }
 }
 
 // Returns the first run that reaches a situation.
@@ -152,4 +183,37 @@ fn Atlas.run_to<State: Owned + Key + Copy, Event: Owned + Copy>(
   }
 
   Run { events: events.reversed(), positions: positions.reversed(), situation: @situation(end) }
+}
+
+// Returns the first situation with scenarios that owe work and that no run advances, and their
+// names. It's only right once every move from every situation has been added.
+fn Atlas.first_starved<State: Owned + Key + Copy, Event: Owned>(
+  self,
+  owes_work: pure fn(State) -> Bool,
+) -> (Int, List<Text>)? {
+  var can_advance = Map<Text, Set<Int>>()
+  for name, goals in @advances { can_advance[name] = leading_to(goals, @sources) }
+
+  for at in 0..@size() {
+    owing = @situation(at).owing(owes_work)
+    starved = owing.filter(name => not is_listed(can_advance, name, at))
+    if not starved.is_empty() { return (at, starved) }
+  }
+
+  none
+}
+
+fn is_listed(situations: Map<Text, Set<Int>>, name: Str, at: Int) -> Bool {
+  situations.get(name) is some(listed) and listed.has(at)
+}
+
+// Returns the goals, and every situation from which some run leads to one of them.
+fn leading_to(goals: Set<Int>, sources: [List<Int>]) -> Set<Int> {
+  var found = copy goals, done = 0
+  while done < found.size {
+    found.extend(sources[found.key_at(done)])
+    done += 1
+  }
+
+  found
 }

@@ -12,11 +12,13 @@ type Scenario =
   | lock(Text, Bool)
   // Only awaits "knock".
   | porter
+  // Requests "tick" for ever, and never changes.
+  | clock
 
 fn requests(scenario: Scenario) -> List<Text> {
   match scenario {
     :sequence(events) => events.first_items(1)
-    :counter(_) => ["tick"]
+    :counter(_) | :clock => ["tick"]
     :hold_back(_) | :lock(_, _) | :porter => []
   }
 }
@@ -45,6 +47,7 @@ fn advance(scenario: Scenario, event: Text) -> Scenario? {
     :hold_back(_) => :hold_back(event)
     :lock(item, _) => :lock(item, event.contains("takes"))
     :porter => none
+    :clock => :clock
   }
 }
 
@@ -225,4 +228,64 @@ test "a stall is only a problem if some scenario owes work" {
 test "a situation that's both bad and stalled is bad" {
   expect search_with_all_owing(door(), now => now.state("bell") is none) is :bad(run)
     and run.events == ["ring"]
+}
+
+fn with_clock(take runner: Runner<Scenario>) -> Runner<Scenario> {
+  runner.join("clock", :clock)
+  runner
+}
+
+test "a deadlock that a clock ticks through is starvation" {
+  :starved(found) = search(with_clock(plant("pump", "tank"))) else panic("nobody starved")
+  expect found.run.events == ["syrup takes tank", "brine takes pump"]
+  expect found.starved == ["syrup", "brine"] and found.blocked == crossed_requests
+}
+
+test "starvation isn't looked for until every situation has been seen" {
+  expect search(with_clock(plant("pump", "tank")), 10)
+    is :gave_up(Coverage { situations: 10, run_length: 3 })
+  expect search_for(with_clock(plant("pump", "tank")), now => now.state("syrup") is none) is :bad(_)
+}
+
+test "a scenario that a selector could put off for ever isn't starved" {
+  expect search(with_clock(plant("tank", "pump"))) is :all_clear(16)
+}
+
+test "a scenario that requests nothing can starve, and one that advances unchanged doesn't" {
+  expect search_with_all_owing(with_clock(door()), _ => false) is :starved(found)
+    and found.run.events.is_empty()
+    and found.starved == ["porter"]
+    and found.blocked.is_empty()
+}
+
+test "a scenario that's only ever advanced by what it awaits isn't starved" {
+  runner = with_clock(runner_of([("porter", :porter), ("guest", :sequence(["wait", "knock"]))]))
+  expect search_with_all_owing(runner, _ => false) is :all_clear(3)
+}
+
+data Wish { event: Text, owes_work: Bool }
+
+test "starved scenarios' events are listed in a stall's order, with requesters that owe nothing" {
+  var runner = Runner<Wish>.new()
+  runner.join("idler", Wish { event: "stir", owes_work: false })
+  runner.join("syrup", Wish { event: "heat", owes_work: true })
+  runner.join("brine", Wish { event: "stir", owes_work: true })
+  runner.join("cleaner", Wish { event: "drain", owes_work: false })
+  runner.join("clock", Wish { event: "tick", owes_work: true })
+  answer = runner.search(
+    wish => [wish.event],
+    (_, _) => false,
+    (wish, event) => wish.event == "tick" and event != "tick",
+    (wish, _) => wish,
+    1,
+    _ => false,
+    wish => wish.owes_work,
+  )
+
+  expect answer is :starved(found)
+    and found.starved == ["syrup", "brine"]
+    and found.blocked == [
+      BlockedRequest { event: "stir", requesters: ["idler", "brine"], blockers: ["clock"] },
+      BlockedRequest { event: "heat", requesters: ["syrup"], blockers: ["clock"] },
+    ]
 }
