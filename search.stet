@@ -36,6 +36,34 @@ pub data Starvation<State: Owned, Event: Owned> {
 // How many situations were looked at. They cover every run of up to `run_length` events.
 pub data Coverage { situations: Int, run_length: Int }
 
+Answer<State: Owned, Event: Owned + Shown> is Shown {
+  fn text(self) -> Text {
+    match self {
+      :bad(run) => "{one_to_a_line(run.events)}bad: this situation must never be reached"
+      :stalled(jam) => "{one_to_a_line(jam.run.events)}stalled: {debt(jam.owing)}\n{jam.stall}"
+      :starved(found) => {
+        problem = "starved: {debt(found.starved)} but can never advance"
+        requests = found.blocked.map(request => "\n{request}").join("")
+        "{one_to_a_line(found.run.events)}{problem}{requests}"
+      }
+      :all_clear(count) => "all clear: {count.with_noun("situation", "situations")}"
+      :gave_up(coverage) => {
+        seen = coverage.situations.with_noun("situation", "situations")
+        length = coverage.run_length.with_noun("event", "events")
+        "gave up after {seen}, with runs of up to {length} covered"
+      }
+    }
+  }
+}
+
+fn one_to_a_line<Event: Shown>(events: [Event]) -> Text {
+  events.map(event => "{event}\n").join("")
+}
+
+fn debt(names: [Text]) -> Text {
+  "{names.join(", ")} {if names.size == 1 { "owes" } else { "owe" }} work"
+}
+
 pub data BadLimit { limit: Int }
 
 BadLimit is Shown {

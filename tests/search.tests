@@ -289,3 +289,41 @@ test "starved scenarios' events are listed in a stall's order, with requesters t
       BlockedRequest { event: "heat", requesters: ["syrup"], blockers: ["clock"] },
     ]
 }
+
+test "a problem prints its events one to a line, and then what's wrong" {
+  expect "{search_for(letters(["A", "B", "C"]), now => now.names() == ["A"])}" == """
+    b
+    c
+    bad: this situation must never be reached
+    """
+  expect "{search(bath(colds: 2))}" == """
+    cold
+    hot
+    cold
+    hot
+    stalled: hot tap owes work
+    hot is requested by hot tap but blocked by alternate
+    """
+  expect "{search(with_clock(plant("pump", "tank")))}" == """
+    syrup takes tank
+    brine takes pump
+    starved: syrup, brine owe work but can never advance
+    syrup takes pump is requested by syrup but blocked by pump lock
+    brine takes tank is requested by brine but blocked by tank lock
+    """
+}
+
+test "a problem with no events or no requests prints no empty line" {
+  expect "{search_for(door(), _ => true)}" == "bad: this situation must never be reached"
+  expect "{search_with_all_owing(door(), _ => false)}"
+    == "ring\nstalled: porter owes work\nthere are no requests"
+  expect "{search_with_all_owing(with_clock(door()), _ => false)}"
+    == "starved: porter owes work but can never advance"
+}
+
+test "the other answers print their numbers" {
+  expect "{search(bath(colds: 3))}" == "all clear: 7 situations"
+  expect "{search(runner_of([]))}" == "all clear: 1 situation"
+  expect "{search(bath(colds: 3), 6)}"
+    == "gave up after 6 situations, with runs of up to 5 events covered"
+}
