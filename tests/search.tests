@@ -327,3 +327,20 @@ test "the other answers print their numbers" {
   expect "{search(bath(colds: 3), 6)}"
     == "gave up after 6 situations, with runs of up to 5 events covered"
 }
+
+test "events may be floats, and a run's positions tell one NaN from another" {
+  var runner = Runner<Int>.new()
+  runner.join("a", 0)
+  runner.join("b", 0)
+  answer = runner.search(
+    _ => [0.0 / 0.0],
+    (_, _) => false,
+    (_, _) => false,
+    (_, _) => none,
+    1_000,
+    now => now.names() == ["a"],
+    _ => true,
+  )
+
+  expect answer is :bad(run) and run.events[0].is_nan() and run.positions == [1]
+}
