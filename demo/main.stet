@@ -11,6 +11,8 @@ type Scenario =
   | lid_interlock(Lid)
   // An empty tank is never heated.
   | dry_interlock(Tank)
+  // The lid isn't closed until the sugar is in.
+  | sugar_interlock
 
 type Lid = open | closed
 type Tank = empty | wet
@@ -22,6 +24,7 @@ fn requests(scenario: Scenario) -> List<Event> {
 table awaits(scenario: Scenario, event: Event) -> Bool {
   :lid_interlock(_) | :close_lid or :open_lid => true
   :dry_interlock(_) | :add(_) or :drain       => true
+  :sugar_interlock  | :add("sugar")           => true
   _                 | _                       => false
 }
 
@@ -29,6 +32,7 @@ table blocks(scenario: Scenario, event: Event) -> Bool {
   :lid_interlock(:open)   | :stir or :heat => true
   :lid_interlock(:closed) | :add(_)        => true
   :dry_interlock(:empty)  | :heat          => true
+  :sugar_interlock        | :close_lid     => true
   _                       | _              => false
 }
 
@@ -37,6 +41,7 @@ fn advance(scenario: Scenario, event: Event) -> Scenario? {
     :sequence(events) => if events.size > 1 { :sequence(events[1..]) } else { none }
     :lid_interlock(_) => :lid_interlock(if event is :close_lid { :closed } else { :open })
     :dry_interlock(_) => :dry_interlock(if event is :drain { :empty } else { :wet })
+    :sugar_interlock => none
   }
 }
 
@@ -52,11 +57,28 @@ fn run_until_stalled(edit plant: Runner<Scenario>) {
   }
 }
 
-fn main() {
+// A recipe has to finish, but an interlock may wait for ever.
+fn owes_work(scenario: Scenario) -> Bool { scenario is :sequence(_) }
+
+// The tank mustn't be left full once the syrup is done.
+fn is_bad(plant: Runner<Scenario>) -> Bool {
+  plant.state("syrup") is none and plant.state("dry interlock") == :dry_interlock(:wet)
+}
+
+fn search(plant: Runner<Scenario>) {
+  Console.print("{plant.search(requests, awaits, blocks, advance, 1_000, is_bad, owes_work)}")
+}
+
+fn syrup_plant() -> Runner<Scenario> {
   var plant = Runner<Scenario>.new()
   plant.join("lid interlock", :lid_interlock(:open))
   plant.join("dry interlock", :dry_interlock(:empty))
   plant.join("syrup", :sequence([:add("water"), :add("sugar"), :heat, :stir, :drain]))
+  plant
+}
+
+fn main() {
+  var plant = syrup_plant()
   run_until_stalled(edit plant)
 
   // An event from outside comes in as a scenario that requests it, so the interlocks cover it too.
@@ -68,4 +90,14 @@ fn main() {
   plant.join("caramel", :sequence([:heat, :add("sugar")]))
   plant.join("brine", :sequence([:add("salt"), :stir]))
   run_until_stalled(edit plant)
+
+  // Picking the first event would finish the syrup, but a search tries every order.
+  Console.print("\nWhat if the operator may close the lid at any time?")
+  var trial = syrup_plant()
+  trial.join("operator", :sequence([:close_lid]))
+  search(trial)
+
+  Console.print("\nAnd with an interlock that keeps the lid open until the sugar is in?")
+  trial.join("sugar interlock", :sugar_interlock)
+  search(trial)
 }

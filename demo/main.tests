@@ -20,5 +20,13 @@ test "the interlocks hold each recipe until it's safe, and say why" {
     Stalled: heat is requested by caramel but blocked by dry interlock
     add("salt") is requested by brine but blocked by lid interlock
 
+    What if the operator may close the lid at any time?
+    close_lid
+    stalled: syrup owes work
+    add("water") is requested by syrup but blocked by lid interlock
+
+    And with an interlock that keeps the lid open until the sugar is in?
+    all clear: 7 situations
+
     """
 }
