@@ -166,19 +166,31 @@ type Atlas<State: Owned + Key, Event: Owned> {
   // For each scenario, the situations in which some step advances it.
   advances: Map<Text, Set<Int>>,
 }
+  claim @sources.size == @arrivals.size and @arrivals.size > 0
+  claim every at in 0..@arrivals.size {
+    if @arrivals.value_at(at) is some(arrival) { 0 <= arrival.source < at } else { at == 0 }
+  }
+  claim every listed in @sources {
+    every at in listed { 0 <= at < @sources.size }
+  }
+  claim every _, listed in @advances {
+    every at in listed { 0 <= at < @sources.size }
+  }
 
 // The step that first reached a situation. The start has none.
 data Arrival<Event: Owned> { source: Int, position: Int, event: Event }
 
 fn Atlas.new<State: Owned + Key + Copy, Event: Owned>(start: Runner<State>) -> Atlas<State, Event> {
-  var atlas = Atlas<State, Event> { arrivals: Map(), sources: [[]], advances: Map() }
-  atlas.arrivals[start.states.entry_list()] = none
-  atlas
+  var arrivals = Map<List<MapEntry<Text, State>>, Arrival<Event>?>()
+  arrivals[start.states.entry_list()] = none
+  Atlas { arrivals, sources: [[]], advances: Map() }
 }
 
 fn Atlas.size(self) -> Int { @arrivals.size }
 
 fn Atlas.situation<State: Owned + Key + Copy, Event: Owned>(self, at: Int) -> Runner<State> {
+  proved require 0 <= at < @size()
+
   var states = Map<Text, State>()
   for entry in @arrivals.key_at(at) { states[entry.key] = entry.value }
   Runner { states }
@@ -191,6 +203,10 @@ fn Atlas.add<State: Owned + Key + Copy, Event: Owned + Copy>(
   position: Int,
   move: Move<State, Event>,
 ) {
+  proved require 0 <= source < @size()
+
+  claim @size() >= (old self).size()
+
   arrival = Arrival { source, position, event: move.choice.event }
   target = @arrivals.position_or_insert(move.situation.states.entry_list(), arrival)
   if target == @sources.size { @sources.push([]) }
@@ -203,8 +219,12 @@ fn Atlas.run_to<State: Owned + Key + Copy, Event: Owned + Copy>(
   self,
   end: Int,
 ) -> Run<State, Event> {
+  proved require 0 <= end < @size()
+
   var events = List<Event>(), positions = List<Int>(), at = end
   while @arrivals.value_at(at) is some(arrival) {
+    invariant 0 <= at < @size()
+
     events.push(arrival.event)
     positions.push(arrival.position)
     at = arrival.source
@@ -237,8 +257,15 @@ fn is_listed(situations: Map<Text, Set<Int>>, name: Str, at: Int) -> Bool {
 
 // Returns the goals, and every situation from which some run leads to one of them.
 fn leading_to(goals: Set<Int>, sources: [List<Int>]) -> Set<Int> {
+  proved require every at in goals { 0 <= at < sources.size }
+  proved require every listed in sources {
+    every at in listed { 0 <= at < sources.size }
+  }
+
   var found = copy goals, done = 0
   while done < found.size {
+    invariant every at in found { 0 <= at < sources.size }
+
     found.extend(sources[found.key_at(done)])
     done += 1
   }
