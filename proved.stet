@@ -1,6 +1,6 @@
 // Laws about several calls. This file is only here for its proofs, and the package's users can't
 // import it.
-import ./scenarios { Outcome, Request, Runner }
+import ./scenarios { Answer, Outcome, Request, Runner }
 
 // A step offers the selector all that's permitted, takes the event that it picks, and only fails if
 // it picks none of them.
@@ -68,6 +68,51 @@ pub fn run_under_interlock<Event: Owned + Equal + Copy>(
 
 spec fn lacks<Event>(events: [Event], danger: Event) -> Bool {
   every event in events { not identical(event, danger) }
+}
+
+// The search's claims define a step afresh, and an ordinary step keeps to that definition. It can
+// take any event that the definition permits, takes no other, and ends in the same situation.
+pub fn step_as_searched(
+  edit runner: Runner<Int>,
+  requests: pure fn(Int) -> List<Int>,
+  awaits: pure fn(Int, Int) -> Bool,
+  blocks: pure fn(Int, Int) -> Bool,
+  advance: pure fn(Int, Int) -> Int?,
+  position: Int,
+) -> Outcome<Int> {
+  spec before = (old runner).entries()
+
+  claim every event: Int {
+    scenarios.permits(before, event, requests, blocks)
+      == any request in (old runner).permitted(requests, blocks) { request.event == event }
+  }
+
+  claim if succeeds and result is :chose(choice) {
+    scenarios.permits(before, choice.event, requests, blocks)
+      and runner.entries() == scenarios.after_event(before, choice.event, requests, awaits, advance)
+  }
+
+  spec start = runner
+  outcome = runner.step(requests, awaits, blocks, advance, _ => position)
+  proof if outcome is :chose(choice) {
+    start.move_is_step(runner, choice.event, requests, awaits, advance)
+  }
+
+  outcome
+}
+
+// This has the search's own claims proved for any six functions.
+pub fn search_of_ints(
+  runner: Runner<Int>,
+  requests: pure fn(Int) -> List<Int>,
+  awaits: pure fn(Int, Int) -> Bool,
+  blocks: pure fn(Int, Int) -> Bool,
+  advance: pure fn(Int, Int) -> Int?,
+  limit: Int,
+  is_bad: pure fn(Runner<Int>) -> Bool,
+  owes_work: pure fn(Int) -> Bool,
+) -> Answer<Int, Int> {
+  runner.search(requests, awaits, blocks, advance, limit, is_bad, owes_work)
 }
 
 // `by_number` neither starves nor favors an event, since consecutive numbers take each in turn.

@@ -3,7 +3,7 @@
 
 pub module
 
-part search, proofs/candidates
+part search, search_terms, proofs/candidates, proofs/atlas
 
 must not panic
 

@@ -83,10 +83,33 @@ pub fn Runner.search<State: Owned + Key + Copy, Event: Owned + Equal + Copy>(
   is_bad: pure fn(Runner<State>) -> Bool,
   owes_work: pure fn(State) -> Bool,
 ) -> Answer<State, Event> fails BadLimit {
+  claim fails == (limit < 1)
+
+  // A reported run is real, and ends in a situation that has the problem.
+  claim if succeeds and result is :bad(run) {
+    @is_real(run, requests, awaits, blocks, advance) and is_bad(run.situation)
+  }
+
+  claim if succeeds and result is :stalled(jam) {
+    @is_real(jam.run, requests, awaits, blocks, advance)
+      and not is_bad(jam.run.situation)
+      and is_jammed(jam.run.situation.entries(), requests, blocks, owes_work)
+      and jam.run.situation.has_owing(jam.owing, owes_work)
+      and jam.run.situation.is_explained_by(jam.stall, requests, blocks)
+  }
+
+  claim if succeeds and result is :starved(found) {
+    @is_real(found.run, requests, awaits, blocks, advance)
+  }
+
   if limit < 1 { fail BadLimit { limit } }
 
   var atlas = Atlas<State, Event>.new(self), at = 0
   while at < atlas.size() {
+    invariant 0 <= at <= atlas.size() and identical(atlas.entries(0), @entries())
+    invariant if is_plain<Event>() { atlas.has_real_edges(requests, awaits, blocks, advance) }
+
+    proof atlas.route_is_real(at, requests, awaits, blocks, advance)
     if at == limit {
       // This is the shortest run that ends in a situation which wasn't looked at.
       run_length = atlas.run_to(at).events.size - 1
@@ -106,21 +129,33 @@ pub fn Runner.search<State: Owned + Key + Copy, Event: Owned + Equal + Copy>(
     }
 
     for position, chosen in offered {
+      invariant at < atlas.size() and identical(atlas.entries(0), @entries())
+      invariant identical(atlas.entries(at), situation.entries())
+      invariant if is_plain<Event>() { atlas.has_real_edges(requests, awaits, blocks, advance) }
+
       // One situation beyond the limit is enough to show that there are more.
       if atlas.size() > limit { break }
-      atlas.add(at, position, situation.after(chosen, awaits, advance))
+      move = situation.after(chosen, awaits, advance)
+      proof if is_plain<Event>() {
+        situation.move_is_step(move.situation, move.choice.event, requests, awaits, advance)
+      }
+
+      atlas.add(at, position, move)
     }
 
     at += 1
   }
 
   (end, starved) = atlas.first_starved(owes_work) else return :all_clear(atlas.size())
+  proof atlas.route_is_real(end, requests, awaits, blocks, advance)
   run = atlas.run_to(end)
   blocked = run.situation.requests_of(starved, requests, blocks)
   :starved(Starvation { run, starved, blocked })
 }
 
 fn Runner.owing(self, owes_work: pure fn(State) -> Bool) -> List<Text> {
+  claim @has_owing(result, owes_work)
+
   var names = List<Text>()
   for name, state in @states {
     if owes_work(state) { names.push(name) }
@@ -165,7 +200,19 @@ type Atlas<State: Owned + Key, Event: Owned> {
   sources: List<List<Int>>,
   // For each scenario, the situations in which some step advances it.
   advances: Map<Text, Set<Int>>,
+  edges: ProofOnly<List<Edge<Event>>>,
 }
+  claim every at in 0..@arrivals.size { @arrivals.key_at(at).all_distinct(entry => entry.key) }
+  claim every edge in @edges {
+    0 <= edge.source < @arrivals.size and 0 <= edge.target < @arrivals.size
+  }
+  claim every at in 0..@arrivals.size {
+    if @arrivals.value_at(at) is some(arrival) {
+      any edge in @edges {
+        edge.source == arrival.source and edge.target == at and identical(edge.event, arrival.event)
+      }
+    }
+  }
   claim @sources.size == @arrivals.size and @arrivals.size > 0
   claim every at in 0..@arrivals.size {
     if @arrivals.value_at(at) is some(arrival) { 0 <= arrival.source < at } else { at == 0 }
@@ -181,9 +228,13 @@ type Atlas<State: Owned + Key, Event: Owned> {
 data Arrival<Event: Owned> { source: Int, position: Int, event: Event }
 
 fn Atlas.new<State: Owned + Key + Copy, Event: Owned>(start: Runner<State>) -> Atlas<State, Event> {
+  claim result.size() == 1
+    and identical(result.entries(0), start.entries())
+    and result.edges.is_empty()
+
   var arrivals = Map<List<MapEntry<Text, State>>, Arrival<Event>?>()
   arrivals[start.states.entry_list()] = none
-  Atlas { arrivals, sources: [[]], advances: Map() }
+  Atlas { arrivals, sources: [[]], advances: Map(), edges: proof_only([]) }
 }
 
 fn Atlas.size(self) -> Int { @arrivals.size }
@@ -191,9 +242,16 @@ fn Atlas.size(self) -> Int { @arrivals.size }
 fn Atlas.situation<State: Owned + Key + Copy, Event: Owned>(self, at: Int) -> Runner<State> {
   proved require 0 <= at < @size()
 
-  var states = Map<Text, State>()
-  for entry in @arrivals.key_at(at) { states[entry.key] = entry.value }
-  Runner { states }
+  claim identical(result.entries(), @entries(at))
+    and identical(result, rebuild(@arrivals.key_at(at)))
+
+  rebuild(@arrivals.key_at(at))
+}
+
+fn rebuild<State: Owned + Copy>(entries: [MapEntry<Text, State>]) -> Runner<State> {
+  claim if entries.all_distinct(entry => entry.key) { identical(result.entries(), entries) }
+
+  Runner { states: Map.of(entries, entry => (entry.key, entry.value)) }
 }
 
 // Records the move that's offered at `position` in the situation numbered `source`.
@@ -206,11 +264,22 @@ fn Atlas.add<State: Owned + Key + Copy, Event: Owned + Copy>(
   proved require 0 <= source < @size()
 
   claim @size() >= (old self).size()
+  claim every at in 0..(old self).size() { identical(@entries(at), (old self).entries(at)) }
+  claim @edges.size == (old @edges).size + 1
+  claim every at, edge in old @edges { identical(@edges[at], edge) }
+  claim @edges.last() is some(edge)
+    and edge.source == source
+    and identical(edge.event, move.choice.event)
+    and identical(edge.advanced, move.choice.advanced)
+    and identical(@entries(edge.target), move.situation.entries())
 
   arrival = Arrival { source, position, event: move.choice.event }
   target = @arrivals.position_or_insert(move.situation.states.entry_list(), arrival)
   if target == @sources.size { @sources.push([]) }
   @sources[target].push(source)
+  @edges = proof_only(
+    @edges + [Edge { source, event: move.choice.event, advanced: move.choice.advanced, target }]
+  )
   for name in move.choice.advanced { @advances.get_or_insert(name, Set()).add(source) }
 }
 
@@ -221,9 +290,12 @@ fn Atlas.run_to<State: Owned + Key + Copy, Event: Owned + Copy>(
 ) -> Run<State, Event> {
   proved require 0 <= end < @size()
 
+  claim identical(result.situation, @situation(end)) and identical(result.events, @events_to(end))
+
   var events = List<Event>(), positions = List<Int>(), at = end
   while @arrivals.value_at(at) is some(arrival) {
     invariant 0 <= at < @size()
+    invariant identical(@events_to(end), @events_to(at) + events.reversed())
 
     events.push(arrival.event)
     positions.push(arrival.position)
@@ -239,6 +311,8 @@ fn Atlas.first_starved<State: Owned + Key + Copy, Event: Owned>(
   self,
   owes_work: pure fn(State) -> Bool,
 ) -> (Int, List<Text>)? {
+  claim if result is some((at, _)) { 0 <= at < @size() }
+
   var can_advance = Map<Text, Set<Int>>()
   for name, goals in @advances { can_advance[name] = leading_to(goals, @sources) }
 
