@@ -100,14 +100,43 @@ pub fn Runner.search<State: Owned + Key + Copy, Event: Owned + Equal + Copy>(
 
   claim if succeeds and result is :starved(found) {
     @is_real(found.run, requests, awaits, blocks, advance)
+      and found.run.situation.has_requests_of(found.blocked, found.starved, requests, blocks)
+  }
+
+  claim if is_plain<Event>() and succeeds and result is :starved(found) {
+    found.starved.size > 0
+      and not is_jammed(found.run.situation.entries(), requests, blocks, owes_work)
+      and found.run.situation.is_in_order(found.starved)
+      and every name: Text {
+        found.starved.has(name) == is_starved(
+          found.run.situation.entries(),
+          name,
+          requests,
+          awaits,
+          blocks,
+          advance,
+          owes_work,
+        )
+      }
+  }
+
+  claim if is_plain<Event>() and succeeds and result is :all_clear(_) {
+    @is_clear(requests, awaits, blocks, advance, is_bad, owes_work)
   }
 
   if limit < 1 { fail BadLimit { limit } }
 
   var atlas = Atlas<State, Event>.new(self), at = 0
   while at < atlas.size() {
-    invariant 0 <= at <= atlas.size() and identical(atlas.entries(0), @entries())
+    invariant 0 <= at <= atlas.size() and at <= limit and identical(atlas.entries(0), @entries())
+    invariant every done in 0..at {
+      is_safe(atlas.entries(done), requests, blocks, is_bad, owes_work)
+    }
+
     invariant if is_plain<Event>() { atlas.has_real_edges(requests, awaits, blocks, advance) }
+    invariant if is_plain<Event>() and atlas.size() <= limit {
+      atlas.is_explored(at, requests, blocks)
+    }
 
     proof atlas.route_is_real(at, requests, awaits, blocks, advance)
     if at == limit {
@@ -128,10 +157,25 @@ pub fn Runner.search<State: Owned + Key + Copy, Event: Owned + Equal + Copy>(
       }
     }
 
+    proof if offered.first() is some(request) {
+      situation.can_go_on(request.event, requests, blocks, owes_work)
+    }
+
+    prove not is_jammed(atlas.entries(at), requests, blocks, owes_work)
+    prove is_safe(atlas.entries(at), requests, blocks, is_bad, owes_work)
     for position, chosen in offered {
       invariant at < atlas.size() and identical(atlas.entries(0), @entries())
       invariant identical(atlas.entries(at), situation.entries())
+      invariant every done in 0..at + 1 {
+        is_safe(atlas.entries(done), requests, blocks, is_bad, owes_work)
+      }
+
       invariant if is_plain<Event>() { atlas.has_real_edges(requests, awaits, blocks, advance) }
+      invariant if is_plain<Event>() and atlas.size() <= limit {
+        atlas.is_explored(at, requests, blocks)
+      }
+
+      invariant every taken in offered[..position] { atlas.has_edge(at, taken.event) }
 
       // One situation beyond the limit is enough to show that there are more.
       if atlas.size() > limit { break }
@@ -146,15 +190,22 @@ pub fn Runner.search<State: Owned + Key + Copy, Event: Owned + Equal + Copy>(
     at += 1
   }
 
+  proof if is_plain<Event>() {
+    atlas.starves_truly(requests, awaits, blocks, advance, owes_work)
+    atlas.shows_clear(self, requests, awaits, blocks, advance, is_bad, owes_work)
+  }
+
   (end, starved) = atlas.first_starved(owes_work) else return :all_clear(atlas.size())
   proof atlas.route_is_real(end, requests, awaits, blocks, advance)
   run = atlas.run_to(end)
+  prove @is_real(run, requests, awaits, blocks, advance)
   blocked = run.situation.requests_of(starved, requests, blocks)
   :starved(Starvation { run, starved, blocked })
 }
 
 fn Runner.owing(self, owes_work: pure fn(State) -> Bool) -> List<Text> {
   claim @has_owing(result, owes_work)
+  claim result.is_empty() == every entry in @states.entry_list() { not owes_work(entry.value) }
 
   var names = List<Text>()
   for name, state in @states {
@@ -171,9 +222,29 @@ fn Runner.requests_of<State: Owned, Event: Owned + Equal + Copy>(
   requests: pure fn(State) -> List<Event>,
   blocks: pure fn(State, Event) -> Bool,
 ) -> List<BlockedRequest<Event>> {
+  claim @has_requests_of(result, names, requests, blocks)
+
   :all_blocked(listed) = @explain(requests, blocks) else return []
   wanted = Set.of(names)
-  listed.filter(request => request.requesters.any(name => wanted.has(name)))
+  kept = listed.filter(request => request.requesters.any(name => wanted.has(name)))
+  prove every name in names {
+    if @state(name) is some(state) {
+      every event in requests(state) {
+        is_like_nan(event)
+          or any request in listed { request.event == event and request.requesters.has(name) }
+      }
+    }
+  }
+
+  prove every request in listed {
+    every name in names {
+      if request.requesters.has(name) {
+        any other in kept { identical(other, request) }
+      }
+    }
+  }
+
+  kept
 }
 
 // What a step would do, and the situation that it would leave.
@@ -211,6 +282,21 @@ type Atlas<State: Owned + Key, Event: Owned> {
       any edge in @edges {
         edge.source == arrival.source and edge.target == at and identical(edge.event, arrival.event)
       }
+    }
+  }
+  claim every edge in @edges {
+    0 <= edge.target < @sources.size
+      and @sources[edge.target].has(edge.source)
+      and every name in edge.advanced { is_listed(@advances, name, edge.source) }
+  }
+  claim every target, listed in @sources {
+    every source in listed {
+      any edge in @edges { edge.source == source and edge.target == target }
+    }
+  }
+  claim every name, listed in @advances {
+    every source in listed {
+      any edge in @edges { edge.source == source and edge.advanced.has(name) }
     }
   }
   claim @sources.size == @arrivals.size and @arrivals.size > 0
@@ -280,7 +366,23 @@ fn Atlas.add<State: Owned + Key + Copy, Event: Owned + Copy>(
   @edges = proof_only(
     @edges + [Edge { source, event: move.choice.event, advanced: move.choice.advanced, target }]
   )
-  for name in move.choice.advanced { @advances.get_or_insert(name, Set()).add(source) }
+  list_under(edit @advances, move.choice.advanced, source)
+}
+
+fn list_under(edit situations: Map<Text, Set<Int>>, names: [Text], at: Int) {
+  claim every name: Text, other: Int {
+    is_listed(situations, name, other)
+      == (is_listed(old situations, name, other) or (names.has(name) and other == at))
+  }
+
+  for done, each_name in names {
+    invariant every name: Text, other: Int {
+      is_listed(situations, name, other)
+        == (is_listed(old situations, name, other) or (names[..done].has(name) and other == at))
+    }
+
+    situations.get_or_insert(each_name, Set()).add(at)
+  }
 }
 
 // Returns the first run that reaches a situation.
@@ -291,6 +393,8 @@ fn Atlas.run_to<State: Owned + Key + Copy, Event: Owned + Copy>(
   proved require 0 <= end < @size()
 
   claim identical(result.situation, @situation(end)) and identical(result.events, @events_to(end))
+
+  claim identical(result.situation.entries(), @entries(end))
 
   var events = List<Event>(), positions = List<Int>(), at = end
   while @arrivals.value_at(at) is some(arrival) {
@@ -311,14 +415,45 @@ fn Atlas.first_starved<State: Owned + Key + Copy, Event: Owned>(
   self,
   owes_work: pure fn(State) -> Bool,
 ) -> (Int, List<Text>)? {
-  claim if result is some((at, _)) { 0 <= at < @size() }
+  claim if result is some((at, names)) {
+    0 <= at < @size()
+      and names.size > 0
+      and @situation(at).is_in_order(names)
+      and every name: Text { names.has(name) == @starves(at, name, owes_work) }
+  }
+
+  claim if result is none {
+    every at in 0..@size() {
+      every name: Text { not @starves(at, name, owes_work) }
+    }
+  }
 
   var can_advance = Map<Text, Set<Int>>()
-  for name, goals in @advances { can_advance[name] = leading_to(goals, @sources) }
+  for name, _ in @advances {
+    invariant every other, _ in @advances { _rest.has(other) or can_advance.has(other) }
+    invariant every other, found in can_advance {
+      every at in 0..@size() {
+        found.has(at) == any steps: Int { @reaches(at, other, steps) }
+      }
+    }
+
+    can_advance[name] = @can_advance(name)
+  }
+
+  prove every name: Text, at: Int {
+    if 0 <= at < @size() {
+      is_listed(can_advance, name, at) == any steps: Int { @reaches(at, name, steps) }
+    }
+  }
 
   for at in 0..@size() {
+    invariant every earlier in 0..at {
+      every name: Text { not @starves(earlier, name, owes_work) }
+    }
+
     owing = @situation(at).owing(owes_work)
     starved = owing.filter(name => not is_listed(can_advance, name, at))
+    prove every name: Text { starved.has(name) == @starves(at, name, owes_work) }
     if not starved.is_empty() { return (at, starved) }
   }
 
@@ -329,19 +464,39 @@ fn is_listed(situations: Map<Text, Set<Int>>, name: Str, at: Int) -> Bool {
   situations.get(name) is some(listed) and listed.has(at)
 }
 
-// Returns the goals, and every situation from which some run leads to one of them.
-fn leading_to(goals: Set<Int>, sources: [List<Int>]) -> Set<Int> {
-  proved require every at in goals { 0 <= at < sources.size }
-  proved require every listed in sources {
-    every at in listed { 0 <= at < sources.size }
+// Returns the situations from which some run advances the scenario, by working backward from those
+// in which one step does.
+fn Atlas.can_advance(self, name: Str) -> Set<Int> {
+  proved require @advances.has(name)
+
+  claim every at in 0..@size() {
+    result.has(at) == any steps: Int { @reaches(at, name, steps) }
   }
 
-  var found = copy goals, done = 0
+  var found = copy @advances[name], done = 0
   while done < found.size {
-    invariant every at in found { 0 <= at < sources.size }
+    invariant 0 <= done <= found.size
+    invariant every at in found { 0 <= at < @size() }
+    invariant every at in found { @reaches(at, name, done + 1) }
+    invariant every at in @advances[name] { found.has(at) }
+    invariant every i in 0..done {
+      every source in @sources[found.key_at(i)] { found.has(source) }
+    }
 
-    found.extend(sources[found.key_at(done)])
+    prove every at in found { @reaches(at, name, done + 2) } by {
+      @reaches_further(at, name, done + 1)
+    }
+
+    prove @reaches(found.key_at(done), name, done + 1)
+    prove every source in @sources[found.key_at(done)] { @reaches(source, name, done + 2) }
+    found.extend(@sources[found.key_at(done)])
     done += 1
+  }
+
+  prove every at: Int, steps: Int {
+    if @reaches(at, name, steps) { found.has(at) }
+  } by {
+    @reaches_only_from(found, at, name, steps)
   }
 
   found

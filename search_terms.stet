@@ -97,3 +97,118 @@ pub spec fn Runner.has_owing(self, names: [Text], owes_work: pure fn(State) -> B
     names.has(name) == (@state(name) is some(state) and owes_work(state))
   }
 }
+
+// Whether the event would advance the scenario of that name.
+pub spec fn is_advanced<State: Owned, Event: Owned + Equal>(
+  situation: [MapEntry<Text, State>],
+  name: Str,
+  event: Event,
+  requests: pure fn(State) -> List<Event>,
+  awaits: pure fn(State, Event) -> Bool,
+) -> Bool {
+  any entry in situation {
+    entry.key == name and (requests(entry.value).has(event) or awaits(entry.value, event))
+  }
+}
+
+// Whether some run of up to `steps` events advances the scenario.
+pub spec fn can_advance_within<State: Owned + Key + Copy, Event: Owned + Equal + Copy>(
+  situation: [MapEntry<Text, State>],
+  name: Str,
+  steps: Int,
+  requests: pure fn(State) -> List<Event>,
+  awaits: pure fn(State, Event) -> Bool,
+  blocks: pure fn(State, Event) -> Bool,
+  advance: pure fn(State, Event) -> State?,
+) -> Bool {
+  decreases steps
+
+  steps > 0 and any event: Event {
+    permits(situation, event, requests, blocks)
+      and (is_advanced(situation, name, event, requests, awaits)
+        or can_advance_within(
+          after_event(situation, event, requests, awaits, advance),
+          name,
+          steps - 1,
+          requests,
+          awaits,
+          blocks,
+          advance,
+        ))
+  }
+}
+
+// Whether the scenario owes work, and no run ever advances it.
+pub spec fn is_starved<State: Owned + Key + Copy, Event: Owned + Equal + Copy>(
+  situation: [MapEntry<Text, State>],
+  name: Str,
+  requests: pure fn(State) -> List<Event>,
+  awaits: pure fn(State, Event) -> Bool,
+  blocks: pure fn(State, Event) -> Bool,
+  advance: pure fn(State, Event) -> State?,
+  owes_work: pure fn(State) -> Bool,
+) -> Bool {
+  (any entry in situation { entry.key == name and owes_work(entry.value) }) and every steps: Int {
+    not can_advance_within(situation, name, steps, requests, awaits, blocks, advance)
+  }
+}
+
+// Whether `listed` has the events that these scenarios request and no others, each with all its
+// requesters and blockers.
+pub spec fn Runner.has_requests_of<State: Owned, Event: Owned + Equal>(
+  self,
+  listed: [BlockedRequest<Event>],
+  names: [Text],
+  requests: pure fn(State) -> List<Event>,
+  blocks: pure fn(State, Event) -> Bool,
+) -> Bool {
+  is_complete = every name in names {
+    if @state(name) is some(state) {
+      every event in requests(state) {
+        is_like_nan(event) or any request in listed { request.event == event }
+      }
+    }
+  }
+
+  is_complete and every request in listed {
+    @has_requesters(request.event, request.requesters, requests)
+      and @has_blockers(request.event, request.blockers, requests, blocks)
+      and any name in request.requesters { names.has(name) }
+  }
+}
+
+// Whether the situation is neither bad nor jammed.
+pub spec fn is_safe<State: Owned + Key + Copy, Event: Owned + Equal + Copy>(
+  situation: [MapEntry<Text, State>],
+  requests: pure fn(State) -> List<Event>,
+  blocks: pure fn(State, Event) -> Bool,
+  is_bad: pure fn(Runner<State>) -> Bool,
+  owes_work: pure fn(State) -> Bool,
+) -> Bool {
+  opaque
+
+  (any entries: List<MapEntry<Text, State>> {
+    identical(entries, situation) and not is_bad(rebuild(entries))
+  }) and not is_jammed(situation, requests, blocks, owes_work)
+}
+
+// Whether no run ends in any of the three problems.
+pub spec fn Runner.is_clear<State: Owned + Key + Copy, Event: Owned + Equal + Copy>(
+  self,
+  requests: pure fn(State) -> List<Event>,
+  awaits: pure fn(State, Event) -> Bool,
+  blocks: pure fn(State, Event) -> Bool,
+  advance: pure fn(State, Event) -> State?,
+  is_bad: pure fn(Runner<State>) -> Bool,
+  owes_work: pure fn(State) -> Bool,
+) -> Bool {
+  opaque
+
+  every events: List<Event> {
+    if after_run(@entries(), events, requests, awaits, blocks, advance) is some(end) {
+      is_safe(end, requests, blocks, is_bad, owes_work) and every name: Text {
+        not is_starved(end, name, requests, awaits, blocks, advance, owes_work)
+      }
+    }
+  }
+}

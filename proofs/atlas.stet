@@ -2,7 +2,7 @@
 part of scenarios
 
 // A move that was added to an Atlas, between the situations with these numbers.
-spec data Edge<Event: Owned> { source: Int, event: Event, advanced: List<Text>, target: Int }
+data Edge<Event: Owned> { source: Int, event: Event, advanced: List<Text>, target: Int }
 
 spec fn Atlas.entries<State: Owned + Key + Copy, Event: Owned>(
   self,
@@ -25,6 +25,10 @@ spec fn Atlas.has_real_edges<State: Owned + Key + Copy, Event: Owned + Equal + C
         after_event(@entries(edge.source), edge.event, requests, awaits, advance),
         @entries(edge.target),
       )
+      and every name: Text {
+        edge.advanced.has(name)
+          == is_advanced(@entries(edge.source), name, edge.event, requests, awaits)
+      }
   }
 }
 
@@ -105,4 +109,213 @@ proof fn Runner.prefix_is_step<State: Owned + Copy, Event: Owned + Equal>(
   if count > 0 {
     @prefix_is_step(next, count - 1, event, requests, awaits, advance)
   }
+}
+
+spec fn Atlas.has_edge(self, source: Int, event: Event) -> Bool {
+  any edge in @edges { edge.source == source and identical(edge.event, event) }
+}
+
+// Whether the first `count` situations each have an edge for every event that they permit.
+spec fn Atlas.is_explored<State: Owned + Key + Copy, Event: Owned + Equal + Copy>(
+  self,
+  count: Int,
+  requests: pure fn(State) -> List<Event>,
+  blocks: pure fn(State, Event) -> Bool,
+) -> Bool {
+  every at in 0..count {
+    every event: Event {
+      if permits(@entries(at), event, requests, blocks) { @has_edge(at, event) }
+    }
+  }
+}
+
+// No run leads out of an Atlas that's been explored in full.
+proof fn Atlas.has_every_run<State: Owned + Key + Copy, Event: Owned + Equal + Copy>(
+  self,
+  events: [Event],
+  requests: pure fn(State) -> List<Event>,
+  awaits: pure fn(State, Event) -> Bool,
+  blocks: pure fn(State, Event) -> Bool,
+  advance: pure fn(State, Event) -> State?,
+) {
+  require @has_real_edges(requests, awaits, blocks, advance),
+    @is_explored(@size(), requests, blocks)
+  decreases events.size
+
+  claim if after_run(@entries(0), events, requests, awaits, blocks, advance) is some(end) {
+    any at in 0..@size() { identical(@entries(at), end) }
+  }
+
+  if events.size > 0 {
+    @has_every_run(events[..events.size - 1], requests, awaits, blocks, advance)
+  }
+}
+
+// Whether a path of up to `steps` edges from the situation advances the scenario.
+spec fn Atlas.reaches(self, at: Int, name: Str, steps: Int) -> Bool {
+  decreases steps
+
+  claim if result { @advances.has(name) }
+
+  steps > 0 and any edge in @edges {
+    edge.source == at and (edge.advanced.has(name) or @reaches(edge.target, name, steps - 1))
+  }
+}
+
+// This is `is_starved`, by the Atlas's edges.
+spec fn Atlas.starves<State: Owned + Key + Copy, Event: Owned>(
+  self,
+  at: Int,
+  name: Str,
+  owes_work: pure fn(State) -> Bool,
+) -> Bool {
+  (any entry in @entries(at) { entry.key == name and owes_work(entry.value) })
+    and every steps: Int { not @reaches(at, name, steps) }
+}
+
+// If no edge leads into `found` from outside, or advances the scenario there, then no path does.
+proof fn Atlas.reaches_only_from(self, found: Set<Int>, at: Int, name: Str, steps: Int) {
+  require every edge in @edges {
+    if edge.advanced.has(name) or (any other in found { other == edge.target }) {
+      any other in found { other == edge.source }
+    }
+  }
+
+  decreases steps
+
+  claim if @reaches(at, name, steps) {
+    any other in found { other == at }
+  }
+
+  if steps > 0 {
+    prove every edge in @edges {
+      if @reaches(edge.target, name, steps - 1) {
+        any other in found { other == edge.target }
+      }
+    } by {
+      @reaches_only_from(found, edge.target, name, steps - 1)
+    }
+  }
+}
+
+// Once an Atlas is explored in full, its paths are just the runs.
+proof fn Atlas.reaches_truly<State: Owned + Key + Copy, Event: Owned + Equal + Copy>(
+  self,
+  at: Int,
+  name: Str,
+  steps: Int,
+  requests: pure fn(State) -> List<Event>,
+  awaits: pure fn(State, Event) -> Bool,
+  blocks: pure fn(State, Event) -> Bool,
+  advance: pure fn(State, Event) -> State?,
+) {
+  require 0 <= at < @size(),
+    @has_real_edges(requests, awaits, blocks, advance),
+    @is_explored(@size(), requests, blocks)
+  decreases steps
+
+  claim @reaches(at, name, steps)
+    == can_advance_within(@entries(at), name, steps, requests, awaits, blocks, advance)
+
+  if steps > 0 {
+    prove every edge in @edges {
+      @reaches(edge.target, name, steps - 1) == can_advance_within(
+        @entries(edge.target),
+        name,
+        steps - 1,
+        requests,
+        awaits,
+        blocks,
+        advance,
+      )
+    } by {
+      @reaches_truly(edge.target, name, steps - 1, requests, awaits, blocks, advance)
+    }
+  }
+}
+
+proof fn Atlas.starves_truly<State: Owned + Key + Copy, Event: Owned + Equal + Copy>(
+  self,
+  requests: pure fn(State) -> List<Event>,
+  awaits: pure fn(State, Event) -> Bool,
+  blocks: pure fn(State, Event) -> Bool,
+  advance: pure fn(State, Event) -> State?,
+  owes_work: pure fn(State) -> Bool,
+) {
+  require @has_real_edges(requests, awaits, blocks, advance),
+    @is_explored(@size(), requests, blocks)
+
+  claim every at in 0..@size() {
+    every name: Text {
+      @starves(at, name, owes_work)
+        == is_starved(@entries(at), name, requests, awaits, blocks, advance, owes_work)
+    }
+  }
+
+  prove every at: Int, name: Text, steps: Int {
+    if 0 <= at < @size() {
+      @reaches(at, name, steps)
+        == can_advance_within(@entries(at), name, steps, requests, awaits, blocks, advance)
+    }
+  } by {
+    @reaches_truly(at, name, steps, requests, awaits, blocks, advance)
+  }
+}
+
+proof fn Atlas.reaches_further(self, at: Int, name: Str, steps: Int) {
+  decreases steps
+
+  claim if @reaches(at, name, steps) { @reaches(at, name, steps + 1) }
+
+  if steps > 0 {
+    prove every edge in @edges {
+      if @reaches(edge.target, name, steps - 1) { @reaches(edge.target, name, steps) }
+    } by {
+      @reaches_further(edge.target, name, steps - 1)
+    }
+  }
+}
+
+// Every run ends in the Atlas, so it's enough that none of its situations has a problem.
+proof fn Atlas.shows_clear<State: Owned + Key + Copy, Event: Owned + Equal + Copy>(
+  self,
+  start: Runner<State>,
+  requests: pure fn(State) -> List<Event>,
+  awaits: pure fn(State, Event) -> Bool,
+  blocks: pure fn(State, Event) -> Bool,
+  advance: pure fn(State, Event) -> State?,
+  is_bad: pure fn(Runner<State>) -> Bool,
+  owes_work: pure fn(State) -> Bool,
+) {
+  require @has_real_edges(requests, awaits, blocks, advance),
+    @is_explored(@size(), requests, blocks)
+  require identical(@entries(0), start.entries())
+  require every at in 0..@size() { is_safe(@entries(at), requests, blocks, is_bad, owes_work) }
+
+  claim if every at in 0..@size() {
+    every name: Text { not @starves(at, name, owes_work) }
+  } {
+    start.is_clear(requests, awaits, blocks, advance, is_bad, owes_work)
+  }
+
+  @starves_truly(requests, awaits, blocks, advance, owes_work)
+  prove every events: List<Event> {
+    if after_run(@entries(0), events, requests, awaits, blocks, advance) is some(end) {
+      any at in 0..@size() { identical(@entries(at), end) }
+    }
+  } by {
+    @has_every_run(events, requests, awaits, blocks, advance)
+  }
+}
+
+proof fn Runner.can_go_on<State: Owned + Key + Copy, Event: Owned + Equal + Copy>(
+  self,
+  event: Event,
+  requests: pure fn(State) -> List<Event>,
+  blocks: pure fn(State, Event) -> Bool,
+  owes_work: pure fn(State) -> Bool,
+) {
+  require @is_requested(event, requests), not @is_blocked(event, blocks)
+
+  claim not is_jammed(@entries(), requests, blocks, owes_work)
 }
