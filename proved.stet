@@ -115,6 +115,53 @@ pub fn search_of_ints(
   runner.search(requests, awaits, blocks, advance, limit, is_bad, owes_work)
 }
 
+// Once a search has said all clear, no selector's steps reach a situation that's bad, or stall
+// while the scenario called `name` owes work. This returns whether they did.
+pub fn meets_trouble_after_all_clear(
+  edit runner: Runner<Int>,
+  requests: pure fn(Int) -> List<Int>,
+  awaits: pure fn(Int, Int) -> Bool,
+  blocks: pure fn(Int, Int) -> Bool,
+  advance: pure fn(Int, Int) -> Int?,
+  limit: Int,
+  is_bad: pure fn(Runner<Int>) -> Bool,
+  owes_work: pure fn(Int) -> Bool,
+  name: Str,
+  positions: [Int],
+) -> Bool {
+  claim if succeeds { not result }
+
+  if runner.search(requests, awaits, blocks, advance, limit, is_bad, owes_work)
+      is not :all_clear(_) {
+    return false
+  }
+
+  var happened = List<Int>()
+  for position in positions {
+    invariant scenarios.after_run(
+      (old runner).entries(),
+      happened,
+      requests,
+      awaits,
+      blocks,
+      advance,
+    ) is some(end) and identical(end, runner.entries())
+
+    prove scenarios.is_safe(runner.entries(), requests, blocks, is_bad, owes_work)
+    proof runner.safe_is_not_bad(requests, blocks, is_bad, owes_work)
+    if is_bad(runner) { return true }
+
+    prove not scenarios.is_jammed(runner.entries(), requests, blocks, owes_work)
+    is_owed = runner.state(name) is some(state) and owes_work(state)
+    match step_as_searched(edit runner, requests, awaits, blocks, advance, position) {
+      :chose(choice) => happened.push(choice.event)
+      :stalled(_) => if is_owed { return true }
+    }
+  }
+
+  false
+}
+
 // `by_number` neither starves nor favors an event, since consecutive numbers take each in turn.
 pub proof fn by_number_takes_turns(offered: [Request<Int>], number: i128) {
   require not offered.is_empty(), number < i128.max_value()

@@ -128,6 +128,7 @@ pub fn Runner.search<State: Owned + Key + Copy, Event: Owned + Equal + Copy>(
 
   var atlas = Atlas<State, Event>.new(self), at = 0
   while at < atlas.size() {
+    decreases limit - at
     invariant 0 <= at <= atlas.size() and at <= limit and identical(atlas.entries(0), @entries())
     invariant every done in 0..at {
       is_safe(atlas.entries(done), requests, blocks, is_bad, owes_work)
@@ -329,15 +330,8 @@ fn Atlas.situation<State: Owned + Key + Copy, Event: Owned>(self, at: Int) -> Ru
   proved require 0 <= at < @size()
 
   claim identical(result.entries(), @entries(at))
-    and identical(result, rebuild(@arrivals.key_at(at)))
 
-  rebuild(@arrivals.key_at(at))
-}
-
-fn rebuild<State: Owned + Copy>(entries: [MapEntry<Text, State>]) -> Runner<State> {
-  claim if entries.all_distinct(entry => entry.key) { identical(result.entries(), entries) }
-
-  Runner { states: Map.of(entries, entry => (entry.key, entry.value)) }
+  Runner { states: Map.of(@arrivals.key_at(at), entry => (entry.key, entry.value)) }
 }
 
 // Records the move that's offered at `position` in the situation numbered `source`.
@@ -398,6 +392,7 @@ fn Atlas.run_to<State: Owned + Key + Copy, Event: Owned + Copy>(
 
   var events = List<Event>(), positions = List<Int>(), at = end
   while @arrivals.value_at(at) is some(arrival) {
+    decreases at
     invariant 0 <= at < @size()
     invariant identical(@events_to(end), @events_to(at) + events.reversed())
 
@@ -475,6 +470,7 @@ fn Atlas.can_advance(self, name: Str) -> Set<Int> {
 
   var found = copy @advances[name], done = 0
   while done < found.size {
+    decreases @size() - done
     invariant 0 <= done <= found.size
     invariant every at in found { 0 <= at < @size() }
     invariant every at in found { @reaches(at, name, done + 1) }
@@ -489,6 +485,7 @@ fn Atlas.can_advance(self, name: Str) -> Set<Int> {
 
     prove @reaches(found.key_at(done), name, done + 1)
     prove every source in @sources[found.key_at(done)] { @reaches(source, name, done + 2) }
+    proof pigeonhole_in_range(found.keys(), at => at, 0, @size())
     found.extend(@sources[found.key_at(done)])
     done += 1
   }

@@ -177,7 +177,8 @@ pub spec fn Runner.has_requests_of<State: Owned, Event: Owned + Equal>(
   }
 }
 
-// Whether the situation is neither bad nor jammed.
+// Whether the situation is neither bad nor jammed. Any runner that has these names and states will
+// do for `is_bad`, which can't tell them apart.
 pub spec fn is_safe<State: Owned + Key + Copy, Event: Owned + Equal + Copy>(
   situation: [MapEntry<Text, State>],
   requests: pure fn(State) -> List<Event>,
@@ -187,8 +188,8 @@ pub spec fn is_safe<State: Owned + Key + Copy, Event: Owned + Equal + Copy>(
 ) -> Bool {
   opaque
 
-  (any entries: List<MapEntry<Text, State>> {
-    identical(entries, situation) and not is_bad(rebuild(entries))
+  (any runner: Runner<State> {
+    identical(runner.entries(), situation) and not is_bad(runner)
   }) and not is_jammed(situation, requests, blocks, owes_work)
 }
 

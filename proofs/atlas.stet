@@ -319,3 +319,37 @@ proof fn Runner.can_go_on<State: Owned + Key + Copy, Event: Owned + Equal + Copy
 
   claim not is_jammed(@entries(), requests, blocks, owes_work)
 }
+
+// `is_bad` can't tell apart two runners that have the same names and states.
+pub proof fn Runner.safe_is_not_bad<State: Owned + Key + Copy, Event: Owned + Equal + Copy>(
+  self,
+  requests: pure fn(State) -> List<Event>,
+  blocks: pure fn(State, Event) -> Bool,
+  is_bad: pure fn(Runner<State>) -> Bool,
+  owes_work: pure fn(State) -> Bool,
+) {
+  require is_safe(@entries(), requests, blocks, is_bad, owes_work)
+
+  claim not is_bad(self)
+
+  prove every other: Runner<State> {
+    if identical(other.entries(), @entries()) { identical(other, self) }
+  } by {
+    @goes_by_entries(other)
+  }
+}
+
+proof fn Runner.goes_by_entries<State: Owned + Copy>(self, other: Runner<State>) {
+  require identical(other.entries(), @entries())
+
+  claim identical(other, self)
+
+  maps_go_by_entries()
+  prove every at in 0..@states.size {
+    identical(other.entries()[at], @entries()[at])
+      and other.states.key_at(at) == @states.key_at(at)
+      and identical(other.states.value_at(at), @states.value_at(at))
+  }
+
+  prove identical(other.states, @states)
+}
