@@ -344,3 +344,24 @@ test "events may be floats, and a run's positions tell one NaN from another" {
 
   expect answer is :bad(run) and run.events[0].is_nan() and run.positions == [1]
 }
+
+test "of equal events, a search takes just the one that a step would offer" {
+  var runner = Runner<Int>.new()
+  runner.join("gauge", 0)
+  is_minus_blocked = each(false, true)
+  answer = runner.search(
+    _ => [-0.0, 0.0],
+    (_, _) => false,
+    (_, event) => is_minus_blocked and event.bits() != 0,
+    (_, event) => if event.bits() == 0 { 1 } else { 0 },
+    1_000,
+    now => now.state("gauge") == 1,
+    _ => true,
+  )
+
+  if is_minus_blocked {
+    expect answer is :bad(run) and run.events.map(event => event.bits()) == [0]
+  } else {
+    expect answer is :all_clear(1)
+  }
+}
