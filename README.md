@@ -1,5 +1,5 @@
 # scenarios
-Behavioural programming for Stet. You write each rule of a system as its own small scenario, which *requests*, *awaits* or *blocks* events, and this package runs them together. Each step chooses one event that some scenario requests and none blocks, or else explains why it can't. So a game can add house rules, or a plant can add safety interlocks, without touching what's already there.
+Behavioural programming for Stet. You write each rule of a system as its own small scenario, which *requests*, *awaits* or *blocks* events, and this package runs them together. Each step chooses one event that some scenario requests and none blocks, or else explains why it can't. So a game can add house rules, or a plant can add safety interlocks, without touching what's already there. A search tries every run, to find out whether a new rule clashes with the old ones.
 
 ## Start here
 Add the package with `stet add DIR local/scenarios`, where DIR is this folder. You bring an event type, a state type with a case for each kind of scenario, and four functions.
@@ -51,7 +51,7 @@ cold
 hot
 hot is requested by hot tap but blocked by alternate
 ```
-demo/main.stet is a mixing plant with interlocks, and demo/tic_tac_toe.stet is a board game with a house rule.
+demo/main.stet is a mixing plant with interlocks, which it also searches, and demo/tic_tac_toe.stet is a board game with a house rule.
 
 ## The calls
 | Call | What it does |
@@ -60,6 +60,7 @@ demo/main.stet is a mixing plant with interlocks, and demo/tic_tac_toe.stet is a
 | `leave(name)` | Removes a scenario, and says whether it was running. |
 | `step(requests, awaits, blocks, advance, select)` | Chooses one event, and advances the scenarios that requested or awaited it. |
 | `permitted(requests, blocks)` | Lists what a step could choose, such as a game's legal moves, and changes nothing. |
+| `search(requests, awaits, blocks, advance, limit, is_bad, owes_work)` | Tries every run for trouble, and changes nothing. |
 | `state(name)`, `names()` | Return one scenario's state, and the names of all that are running. |
 
 A step returns one of these:
@@ -86,12 +87,57 @@ A selector is given the permitted events, each with its `requesters`, and return
 
 Unlike the other four functions, which are pure, your own selector may use ports, for example to ask a player. If it fails, the step passes that failure on, and if its position isn't in the list, the step fails with `BadSelection`. Either way nothing changes.
 
+## Searching every run
+A jam may need one rare order of events. `search` tries every permitted event at every step, starting from the runner as it stands. A *situation* is the running scenarios' names and states, and one that's reached again counts once, so a system that loops can be searched.
+
+Besides the four functions, it takes the most situations to look at, and two pure tests. `is_bad` is given a situation as a Runner. `owes_work` is given one scenario's state, and is true of a recipe but not of an interlock. Put these lines before the bath's loop:
+
+```stet
+  answer = bath.search(
+    requests,
+    awaits,
+    blocks,
+    advance,
+    limit: 1_000,
+    is_bad: situation => situation.names().is_empty(),
+    owes_work: scenario => scenario is :pour(_, _),
+  )
+  Console.print("{answer}")
+```
+```text
+cold
+hot
+cold
+hot
+stalled: hot tap owes work
+hot is requested by hot tap but blocked by alternate
+```
+With three of cold in place of two, it prints `all clear: 7 situations`.
+
+| The answer | What it means | What it has |
+|-|-|-|
+| `:bad(run)` | A run reaches a bad situation. | The run |
+| `:stalled(jam)` | A run reaches a stall while some scenario owes work. | The `run`, all those `owing`, and the `stall` that a step would give |
+| `:starved(found)` | After a run, a scenario owes work and no run ever advances it, though other events go on. | The `run`, all those `starved`, and in `blocked` each event that they request, as a stall would list it |
+| `:all_clear(count)` | Every situation was seen, and none has any of these problems. | How many there are |
+| `:gave_up(coverage)` | There are more situations than the limit, and none of those looked at is bad or stalled. | How many `situations` were looked at, and the greatest `run_length` up to which every run was covered |
+
+A limit below 1 fails with `BadLimit`. An answer can be printed if its events can, and its names are in the order of joining.
+
+A run has its `events`, and the `situation` at its end, which is a Runner that you can read or take steps from. Its `positions` are what a selector returns to take each event, which helps if an event holds a NaN and can't be found with `==`.
+
+Shorter runs come first, and runs of equal length go by their first differing event, in the order that a selector is offered them. The search reports the first situation that's bad or stalled, with the first run that reaches it, and one that's both is bad. A stall where nobody owes work, such as a game's end, is fine. Starvation is only looked for once every situation has been seen, with none bad or stalled. A scenario that some run can still advance isn't starved, even if a selector could put it off for ever, or its state would stay the same.
+
+**The state type** has to be one that can be copied and be a Map's key. Integers, Bools, Texts, and Lists, records and variants of those all can. It can't hold a float, a Map, a Set or a record with its own `equals`, so use a Decimal or a sorted List in their place. A state that only grows, such as a count of ticks, makes situations without end, and the search never says all clear. Events need nothing more than a step does, and nor does a program that doesn't search.
+
 ## Cost
 A step compares each request with the distinct events before it, and tests each distinct event against the scenarios. A repeat of a blocked event is first tested against that event's blocker, and against the rest only if it gets past that one. With one distinct request each, it takes about a microsecond for 20 scenarios, a millisecond for 1,000, and a tenth of a second for 10,000. A million scenarios that request the same event take a third of a second. 100,000 distinct events take about 8 seconds, even if one scenario requests them all.
 
 A stall costs more, since it tests every request against every scenario to find all the blockers. If they all request the same event, that takes under a millisecond for 1,000 scenarios, and 3 seconds for 100,000. To see whether a large system has stalled without asking why, call `permitted`.
 
 `leave` visits every scenario, so calling it for each of 10,000 takes a third of a second, and for each of 100,000 about 40 seconds. To end a crowd at once, have them await an event and finish on it.
+
+A search calls `permitted` once for each situation, and copies and hashes the whole situation for each event that's permitted there. So its time grows with situations × permitted events × the size of a situation. It keeps every situation, up to one more than the limit, and a number for each step between them. Independent scenarios multiply the situations: five sequences of nine events have 100,000. With an Int for each state, those take a third of a second, and the million of six sequences take 5 seconds. With a List of Texts for each state, the 100,000 take 2 seconds and 200 MB.
 
 ## What's proved
 These hold whatever your four functions and your selector return:
@@ -109,10 +155,18 @@ These are proved for a selector that returns a position, which may be any number
 - The selector is offered what `permitted` lists. The step takes the event at that position, and fails only if there's none.
 - While a scenario goes on blocking an event, that event never happens, however many steps are taken and whichever others join or leave. An equal one that it doesn't block still can.
 
+These are proved of `search`, whatever your six functions return, for events that are equal just when they're the same value. That leaves out floats, Sets and records with their own `equals`.
+- If it says all clear, then no run of permitted events ends in a situation that's bad, stalled while a scenario owes work, or has a starved scenario.
+- A reported run's events are permitted in turn, and end in the reported situation.
+- That situation has the problem. A bad one is bad. A stalled one isn't bad, has every request blocked, and comes with exactly those that owe work and a true explanation. A starved one isn't stalled, and comes with exactly those that are starved and just the events that they request, each with exactly its requesters and blockers.
+- It fails exactly when the limit is below 1. It can't change the runner, which it only reads.
+
+Those claims use their own definition of a step (search_terms.stet). proved.stet proves that `permitted` and `step` keep to it, and that after all clear, real steps to any positions never reach a bad situation, or stall while a scenario owes work.
+
 `first` is proved to pick the first, and `by_priority` the first of the highest. `by_number` picks the number modulo the length of the list, so consecutive numbers take each event in turn. The package's own code never panics, unless you call a ready-made selector yourself with an empty list.
 
 ### Where the proofs stop
-Generic code is proved one type at a time. These proofs are checked with Int for the states, and with three types of event: Int, F64, and a record whose own `equals` ignores a field. Those of `step` are also checked with the two demos' types and functions, and those of the selectors with Int events.
+Generic code is proved one type at a time. These proofs are checked with Int for the states, and with three types of event: Int, F64, and a record whose own `equals` ignores a field. Those of `step` are also checked with the two demos' types and functions, and those of the selectors with Int events. Those of `search` are checked with Int states and events, and with the mixing plant's types and functions. They take it that `is_bad` can't tell apart two runners with the same names and states in the same order.
 
 The code is the same for your types, but it relies on their `==`. If `a == b`, then `b == a` has to hold, and `a` and `b` have to equal the same events. Nothing is promised for an `equals` that breaks this, such as one that allows a tolerance.
 
@@ -122,7 +176,10 @@ An event that isn't equal to itself, such as a NaN, is still only chosen if it's
 - That of several equal requests, the one that's offered is the first that isn't blocked, and the one that a stall shows is the first (tests/equal_events.tests).
 - That each request for a NaN is listed in its place with its one requester, and advances just that scenario and those that await it (tests/floats.tests).
 - That a selector is asked once, and not at all in a stall, and that its own failure reaches the caller.
-- What a failure holds, and the text that a stall or a failure prints.
+- What a failure holds, and the text that a stall, a search's answer or a failure prints.
+- That a search reports the first problem by the first run, that it only gives up when there are more situations than the limit, and the numbers in its answers. So are a run's `positions` and the order of a starved scenario's events. tests/search_model.tests compares all of those with a plain model, on generated systems.
+- A search whose events are floats, on two examples (tests/search.tests).
+- That a search of 100,000 situations takes under ten seconds (test/large_search.stet).
 - That a step which chooses an event stays fast when 100,000 scenarios request the same one, whether or not that one is blocked. test/large_stall.stet runs a stall of that size.
 
 tests/model.tests also compares the package with a plain model, on generated scenarios and on crowds with over a thousand scenarios or events.
