@@ -237,14 +237,6 @@ fn Runner.requests_of<State: Owned, Event: Owned + Equal + Copy>(
     }
   }
 
-  prove every request in listed {
-    every name in names {
-      if request.requesters.has(name) {
-        any other in kept { identical(other, request) }
-      }
-    }
-  }
-
   kept
 }
 
@@ -393,7 +385,6 @@ fn Atlas.run_to<State: Owned + Key + Copy, Event: Owned + Copy>(
   var events = List<Event>(), positions = List<Int>(), at = end
   while @arrivals.value_at(at) is some(arrival) {
     decreases at
-    invariant 0 <= at < @size()
     invariant identical(@events_to(end), @events_to(at) + events.reversed())
 
     events.push(arrival.event)

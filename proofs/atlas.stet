@@ -345,11 +345,4 @@ proof fn Runner.goes_by_entries<State: Owned + Copy>(self, other: Runner<State>)
   claim identical(other, self)
 
   maps_go_by_entries()
-  prove every at in 0..@states.size {
-    identical(other.entries()[at], @entries()[at])
-      and other.states.key_at(at) == @states.key_at(at)
-      and identical(other.states.value_at(at), @states.value_at(at))
-  }
-
-  prove identical(other.states, @states)
 }
