@@ -130,6 +130,8 @@ Shorter runs come first, and runs of equal length go by their first differing ev
 
 **The state type** has to be one that can be copied and be a Map's key. Integers, Bools, Texts, and Lists, records and variants of those all can. It can't hold a float, a Map, a Set or a record with its own `equals`, so use a Decimal or a sorted List in their place. A state that only grows, such as a count of ticks, makes situations without end, and the search never says all clear. Events need nothing more than a step does, and nor does a program that doesn't search.
 
+A program that calls `search` can't be under `must not panic`, though `must only panic explicitly` works. Five of the search's indexes are proved safe in this package, but the prover doesn't accept that in a program which imports it.
+
 ## Cost
 A step compares each request with the distinct events before it, and tests each distinct event against the scenarios. A repeat of a blocked event is first tested against that event's blocker, and against the rest only if it gets past that one. With one distinct request each, it takes about a microsecond for 20 scenarios, a millisecond for 1,000, and a tenth of a second for 10,000. A million scenarios that request the same event take a third of a second. 100,000 distinct events take about 8 seconds, even if one scenario requests them all.
 

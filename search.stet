@@ -120,6 +120,7 @@ pub fn Runner.search<State: Owned + Key + Copy, Event: Owned + Equal + Copy>(
       }
   }
 
+  // No run meets any of the three problems.
   claim if is_plain<Event>() and succeeds and result is :all_clear(_) {
     @is_clear(requests, awaits, blocks, advance, is_bad, owes_work)
   }
@@ -264,6 +265,7 @@ type Atlas<State: Owned + Key, Event: Owned> {
   sources: List<List<Int>>,
   // For each scenario, the situations in which some step advances it.
   advances: Map<Text, Set<Int>>,
+  // Each move that was added, which only the proofs keep.
   edges: ProofOnly<List<Edge<Event>>>,
 }
   claim every at in 0..@arrivals.size { @arrivals.key_at(at).all_distinct(entry => entry.key) }
@@ -355,6 +357,7 @@ fn Atlas.add<State: Owned + Key + Copy, Event: Owned + Copy>(
   list_under(edit @advances, move.choice.advanced, source)
 }
 
+// Adds the situation to each of these scenarios' sets.
 fn list_under(edit situations: Map<Text, Set<Int>>, names: [Text], at: Int) {
   claim every name: Text, other: Int {
     is_listed(situations, name, other)

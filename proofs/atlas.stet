@@ -234,6 +234,7 @@ proof fn Atlas.reaches_truly<State: Owned + Key + Copy, Event: Owned + Equal + C
   }
 }
 
+// So a scenario starves by the Atlas's edges just if it really does.
 proof fn Atlas.starves_truly<State: Owned + Key + Copy, Event: Owned + Equal + Copy>(
   self,
   requests: pure fn(State) -> List<Event>,
@@ -262,6 +263,7 @@ proof fn Atlas.starves_truly<State: Owned + Key + Copy, Event: Owned + Equal + C
   }
 }
 
+// Allowing one more step loses no path.
 proof fn Atlas.reaches_further(self, at: Int, name: Str, steps: Int) {
   decreases steps
 
@@ -308,6 +310,7 @@ proof fn Atlas.shows_clear<State: Owned + Key + Copy, Event: Owned + Equal + Cop
   }
 }
 
+// A request that isn't blocked rules out a jam.
 proof fn Runner.can_go_on<State: Owned + Key + Copy, Event: Owned + Equal + Copy>(
   self,
   event: Event,
