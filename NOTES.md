@@ -1,11 +1,11 @@
 # Notes
 
 ## Open questions about the spec
-- **Is a scenario starved if it advances for ever, but never gets its work done?** The ticket only calls it starved if no run ever advances it, so it isn't. A jammed recipe that also awaits a clock's tick is therefore all clear, even if the tick leaves its state as it was. The alternative is to ask that some run ends its debt, but that would report a scenario that rightly owes work for ever, such as a pump that cycles.
+- **Should a send get past a block?** The ticket says that a sent event happens at once, and doesn't mention blocks. But rule 2 and SPEC.md say that a blocked event never happens, and the sender counts as a scenario that requests it. So a blocked send fails, names its blockers and changes nothing. The cost is that a sensor's report of something that has already happened can be refused, so scenarios shouldn't block such reports. The alternative would let any caller get past a safety interlock.
 
 ## Rules that must always hold
-1. Nothing happens that no scenario asked for, whatever the selector does.
-2. An event that any scenario blocks doesn't happen, whatever the selector does.
+1. Nothing happens that no scenario asked for, whatever the selector does. A sender counts as a scenario that joins last, requests its event once, and finishes on it.
+2. An event that any scenario blocks doesn't happen, whatever the selector does, and even if it's sent.
 3. Every scenario that requested or awaited the chosen event advances, once, and no other scenario changes.
 4. The system only stalls when nothing is permitted, and the selector is offered everything that is.
 5. A step that chooses nothing changes nothing.
@@ -15,6 +15,8 @@
 9. A search never says "all clear" if any selector could lead the system to a bad situation, to a stall while a scenario owes work, or to a situation where one is starved.
 10. A run that a search reports is real: ordinary steps can take its events in turn, and end in the reported situation, which has the problem as described.
 11. A search leaves the runner as it was.
+12. A sent event advances exactly the scenarios that request or await it, and the others keep their states and their order.
+13. A send that fails changes nothing.
 
 ## Other rules
 - A scenario's block applies to its own requests too.
@@ -22,5 +24,6 @@
 - A name is free again once its scenario has finished or left. A scenario that joins under it goes last in the order.
 - An event that's only awaited never happens, and a stall doesn't mention it.
 - A step may call `requests` and `blocks` more than once with the same arguments.
+- A send whose name is taken fails for that, even if its event is blocked too.
 - A search may call any of its functions more than once with the same arguments. It may also call `advance` on the way to a situation that it never looks at.
 - A starved scenario that requests nothing is named, and no request is listed for it.
