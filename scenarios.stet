@@ -266,8 +266,8 @@ fn Runner.first_blocker<State: Owned, Event>(
 
 pub type Outcome<Event: Owned> = chose(Choice<Event>) | stalled(Stall<Event>)
 
-// What a step did. The names are in the order that their scenarios joined, and those that finished
-// are among those that advanced.
+// What a step or a send did. The names are in the order that their scenarios joined, and those that
+// finished are among those that advanced.
 pub data Choice<Event: Owned> { event: Event, advanced: List<Text>, finished: List<Text> }
 
 // The selector was offered `count` events, and returned a position outside 0..count.
@@ -355,6 +355,45 @@ pub fn Runner.step<State: Owned, Event: Owned + Equal + Copy, E>(
   position = select(offered)
   chosen = offered.get(position) else fail BadSelection { position, count: offered.size }
   :chose(@deliver(chosen, awaits, advance))
+}
+
+// A send was refused. The blockers are the scenarios that block the very value that was sent, in
+// the order that they joined.
+pub data SendBlocked { sender: Text, blockers: List<Text> }
+
+SendBlocked is Shown {
+  fn text(self) -> Text {
+    "the event sent by {@sender} is blocked by {@blockers.join(", ")}"
+  }
+}
+
+// Makes an outside event happen now, ahead of anything that's requested, unless a scenario blocks
+// it. The sender counts as a scenario that joins last, requests the event once and finishes on it,
+// so its name mustn't be in use. If the send fails, nothing changes.
+pub fn Runner.send<State: Owned, Event: Owned + Equal + Copy>(
+  edit self,
+  sender: Str,
+  event: Event,
+  requests: pure fn(State) -> List<Event>,
+  awaits: pure fn(State, Event) -> Bool,
+  blocks: pure fn(State, Event) -> Bool,
+  advance: pure fn(State, Event) -> State?,
+) -> Choice<Event> fails NameTaken | SendBlocked {
+  if @states.has(sender) { fail NameTaken { name: sender } }
+
+  // Only this value would happen, so a block on an equal request doesn't count against it.
+  blockers = @blockers(event, [], blocks)
+  if not blockers.is_empty() { fail SendBlocked { sender, blockers } }
+
+  var requesters = List<Text>()
+  for name, state in @states {
+    if requests(state).has(event) { requesters.push(name) }
+  }
+
+  var choice = @deliver(Request { event, requesters }, awaits, advance)
+  choice.advanced.push(sender)
+  choice.finished.push(sender)
+  choice
 }
 
 fn Runner.deliver<State: Owned, Event: Owned + Equal + Copy>(
