@@ -1,6 +1,6 @@
 // Runs generated scenarios through the package and through a plain model of the spec.
 import random
-import scenarios { BadSelection, BlockedRequest, Choice, Request, Runner }
+import scenarios { BadSelection, BlockedRequest, Choice, Request, Runner, SendBlocked }
 
 // A scenario moves on one phase each time that it advances, and finishes after its last.
 data Phase<Event> { requests: List<Event>, awaits: (Event?, Event?), blocks: (Event?, Event?) }
@@ -98,24 +98,50 @@ fn step_both<Event: Plain + Key + Shown>(
     return
   }
 
-  event = permitted[position].event
+  expect offers == [permitted]
+  expect outcome == :chose(happen(edit model, permitted[position].event))
+}
+
+fn happen<Event: Plain + Key>(edit model: List<Member<Event>>, event: Event) -> Choice<Event> {
   advanced = names_where(model, script => requests(script).has(event) or awaits(script, event))
   ending = names_where(model, script => advance(script, event) is none)
-  expect offers == [permitted]
-  expect outcome
-    == :chose(Choice { event, advanced, finished: advanced.filter(name => ending.has(name)) })
-
   model = model.filter_map(member => {
     if not advanced.has(member.name) { return member }
     Member { name: member.name, script: try advance(member.script, event) }
   })
+
+  Choice { event, advanced, finished: advanced.filter(name => ending.has(name)) }
+}
+
+// Sends an event in both. In the model the sender really joins, and requests the event once.
+fn send_both<Event: Plain + Key>(
+  edit runner: Runner<Script<Event>>,
+  edit model: List<Member<Event>>,
+  sender: Str,
+  event: Event,
+) {
+  if model.any(member => member.name == sender) {
+    expect runner.send(sender, event, requests, awaits, blocks, advance) fails scenarios.NameTaken {
+      name: sender,
+    }
+  } else if not blockers(model, event).is_empty() {
+    expect runner.send(sender, event, requests, awaits, blocks, advance) fails SendBlocked {
+      sender,
+      blockers: blockers(model, event),
+    }
+  } else {
+    phase = Phase<Event> { requests: [event], awaits: (none, none), blocks: (none, none) }
+    model.push(Member { name: sender, script: Script { phase, later: [], seen: [] } })
+    expect runner.send(sender, event, requests, awaits, blocks, advance)
+      == happen(edit model, event)
+  }
 }
 
 // There are only a few names and colors, so that they often overlap.
 type Name = ann | bo | cy | di
 type Color = red | green | blue | white
 type Position = Int where -1 <= it <= 4
-type Action = join(Name, Script<Color>) | leave(Name) | steps(List<Position>)
+type Action = join(Name, Script<Color>) | leave(Name) | steps(List<Position>) | send(Name?, Color)
 
 test "a runner agrees with a plain list of scenarios" (
   cast: [Script<Color>; 4],
@@ -144,6 +170,7 @@ test "a runner agrees with a plain list of scenarios" (
         step_both(edit runner, edit model, position)
         expect_same(runner, model)
       }
+      :send(name, event) => send_both(edit runner, edit model, name?.name else "guest", event)
     }
 
     expect_same(runner, model)
@@ -181,6 +208,8 @@ test "it agrees on all that three scenarios can request and block of two events"
 
         step_both(edit runner, edit model, 0)
         expect_same(runner, model)
+        send_both(edit runner, edit model, "guest", :green)
+        expect_same(runner, model)
       }
     }
   }
@@ -200,7 +229,8 @@ fn maybe_event(edit rng: random.Rng, events: Int, chance: F64) -> Int? {
   if rng.chance(chance) { rng.below(events) } else { none }
 }
 
-// In each round, newcomers fill the crowd up again, any one scenario leaves, and there's a step.
+// In each round, newcomers fill the crowd up again, any one scenario leaves, and there's a step and
+// a send.
 fn run_crowd(edit rng: random.Rng, size: Int, events: Int, blocking: F64, rounds: Int) {
   var runner = Runner<Script<Int>>.new(), model = List<Member<Int>>()
   for round in 0..rounds {
@@ -223,6 +253,8 @@ fn run_crowd(edit rng: random.Rng, size: Int, events: Int, blocking: F64, rounds
     // The last of these positions is out of range.
     position = rng.below(runner.permitted(requests, blocks).size + 1)
     step_both(edit runner, edit model, position)
+    expect_same(runner, model)
+    send_both(edit runner, edit model, "guest", rng.below(events))
     expect_same(runner, model)
   }
 }
