@@ -1,6 +1,6 @@
 // A mixing plant. Its recipes know nothing about safety, and its interlocks know nothing about the
 // recipes.
-import scenarios { Runner }
+import scenarios { Choice, Runner }
 
 type Event = add(Text) | stir | heat | drain | close_lid | open_lid
 
@@ -45,10 +45,14 @@ fn advance(scenario: Scenario, event: Event) -> Scenario? {
   }
 }
 
+fn show(choice: Choice<Event>) {
+  Console.print("{choice.event}, which advances {choice.advanced.join(", ")}")
+}
+
 fn run_until_stalled(edit plant: Runner<Scenario>) {
   loop {
     match plant.step(requests, awaits, blocks, advance, scenarios.first) {
-      :chose(choice) => Console.print("{choice.event}, which advances {choice.advanced.join(", ")}")
+      :chose(choice) => show(choice)
       :stalled(stall) => {
         Console.print("Stalled: {stall}")
         return
@@ -81,9 +85,9 @@ fn main() {
   var plant = syrup_plant()
   run_until_stalled(edit plant)
 
-  // An event from outside comes in as a scenario that requests it, so the interlocks cover it too.
+  // An event from outside is sent, and that would fail if an interlock blocked it.
   Console.print("\nThe operator closes the lid.")
-  plant.join("operator", :sequence([:close_lid]))
+  show(plant.send("operator", :close_lid, requests, awaits, blocks, advance))
   run_until_stalled(edit plant)
 
   Console.print("\nTwo more recipes start, and both are careless.")
@@ -91,7 +95,8 @@ fn main() {
   plant.join("brine", :sequence([:add("salt"), :stir]))
   run_until_stalled(edit plant)
 
-  // Picking the first event would finish the syrup, but a search tries every order.
+  // Picking the first event would finish the syrup, but a search tries every order. It doesn't know
+  // what may be sent, so here the operator joins as a scenario.
   Console.print("\nWhat if the operator may close the lid at any time?")
   var trial = syrup_plant()
   trial.join("operator", :sequence([:close_lid]))

@@ -30,3 +30,27 @@ test "the interlocks hold each recipe until it's safe, and say why" {
 
     """
 }
+
+test "the operator closes the lid on a stalled plant, and is gone again" {
+  var plant = syrup_plant()
+  with Console = FakeStdout.new() { run_until_stalled(edit plant) }
+  expect plant.send("operator", :close_lid, requests, awaits, blocks, advance)
+    == Choice { event: :close_lid, advanced: ["lid interlock", "operator"], finished: ["operator"] }
+  expect plant.names() == ["lid interlock", "dry interlock", "syrup"]
+  for event in [Event.heat, Event.stir, Event.drain] {
+    expect plant.step(requests, awaits, blocks, advance, scenarios.first) is :chose(choice)
+      and choice.event == event
+  }
+}
+
+test "the operator can't heat an empty, open tank" {
+  var plant = syrup_plant()
+  expect plant.send(
+    "operator",
+    Event.heat,
+    requests,
+    awaits,
+    blocks,
+    advance,
+  ) fails scenarios.SendBlocked { sender: "operator", blockers: ["lid interlock", "dry interlock"] }
+}
