@@ -3,6 +3,12 @@ import scenarios { Runner }
 
 type Scenario = wants(Text) | counts_knocks(Int)
 
+// A caller that's advanced finishes, and so does a porter whose count is full.
+fn advance(scenario: Scenario, _event: Text) -> Scenario? {
+  :counts_knocks(count) = scenario else return none
+  :counts_knocks(try count.checked_add(1))
+}
+
 fn main() -> u8 {
   var runner = Runner<Scenario>.new()
   for number in 1..=10_000 { runner.join("caller {number}", :wants("call {number}")) }
@@ -17,11 +23,7 @@ fn main() -> u8 {
       scenario => if scenario is :wants(event) { [event] } else { [] },
       (scenario, event) => scenario is :counts_knocks(_) and event == "knock",
       (_, _) => false,
-      (scenario, _) => if scenario is :counts_knocks(count) {
-        :counts_knocks(count + 1)
-      } else {
-        none
-      },
+      advance,
     )
   }
 
