@@ -27,10 +27,11 @@ pub fn step_to_position<Event: Owned + Equal + Copy>(
   })
 }
 
-pub type Change = join(Text, Int) | leave(Text) | step(Int)
+pub type Change<Event: Owned> = join(Text, Int) | leave(Text) | step(Int) | send(Text, Event)
 
 // An interlock holds. If a scenario blocks a dangerous event, and still does after each advance,
-// then that event never happens, whichever other scenarios come and go and whatever is selected.
+// then that event never happens, whichever other scenarios come and go and whatever is selected or
+// sent.
 pub fn run_under_interlock<Event: Owned + Equal + Copy>(
   edit runner: Runner<Int>,
   requests: pure fn(Int) -> List<Event>,
@@ -38,7 +39,7 @@ pub fn run_under_interlock<Event: Owned + Equal + Copy>(
   blocks: pure fn(Int, Event) -> Bool,
   advance: pure fn(Int, Event) -> Int?,
   danger: Event,
-  changes: [Change],
+  changes: [Change<Event>],
 ) -> List<Event> {
   spec is_guarded = (old runner).state("interlock") is some(state) and blocks(state, danger)
   spec keeps_blocking = every state: Int, event: Event {
@@ -59,6 +60,10 @@ pub fn run_under_interlock<Event: Owned + Equal + Copy>(
       :step(position) => {
         outcome = runner.step(requests, awaits, blocks, advance, _ => position) catch _ { continue }
         if outcome is :chose(choice) { happened.push(choice.event) }
+      }
+      :send(sender, event) => {
+        choice = runner.send(sender, event, requests, awaits, blocks, advance) catch _ { continue }
+        happened.push(choice.event)
       }
     }
   }
@@ -182,7 +187,7 @@ pub fn laws_for_ints(
   advance: pure fn(Int, Int) -> Int?,
   position: Int,
   danger: Int,
-  changes: [Change],
+  changes: [Change<Int>],
 ) {
   var offer = List<Request<Int>>()
   _ = run_under_interlock(edit runner, requests, awaits, blocks, advance, danger, changes)
@@ -198,7 +203,7 @@ pub fn laws_for_floats(
   advance: pure fn(Int, F64) -> Int?,
   position: Int,
   danger: F64,
-  changes: [Change],
+  changes: [Change<F64>],
 ) {
   var offer = List<Request<F64>>()
   _ = run_under_interlock(edit runner, requests, awaits, blocks, advance, danger, changes)
@@ -220,7 +225,7 @@ pub fn laws_for_own_equals(
   advance: pure fn(Int, Tagged) -> Int?,
   position: Int,
   danger: Tagged,
-  changes: [Change],
+  changes: [Change<Tagged>],
 ) {
   var offer = List<Request<Tagged>>()
   _ = run_under_interlock(edit runner, requests, awaits, blocks, advance, danger, changes)

@@ -379,21 +379,80 @@ pub fn Runner.send<State: Owned, Event: Owned + Equal + Copy>(
   blocks: pure fn(State, Event) -> Bool,
   advance: pure fn(State, Event) -> State?,
 ) -> Choice<Event> fails NameTaken | SendBlocked {
+  spec is_taken = (old self).state(sender) is not none
+
+  // It's refused exactly when the name is in use or the event is blocked, and then changes nothing.
+  claim (fails NameTaken) == is_taken
+  claim fails == (is_taken or (old self).is_blocked(event, blocks))
+  claim if fails { identical(self, old self) }
+
+  claim if succeeds { identical(result.event, event) }
+
+  // Exactly those that request or await it advance, and the result says which.
+  claim if succeeds {
+    every name: Text {
+      if (old self).state(name) is some(state)
+          and (requests(state).has(event) or awaits(state, event)) {
+        result.advanced.has(name)
+          and if advance(state, event) returns next { identical(@state(name), next) }
+      } else {
+        identical(@state(name), (old self).state(name))
+          and result.advanced.has(name) == (name == sender)
+      }
+    }
+  }
+
+  claim if succeeds {
+    every name: Text {
+      result.finished.has(name)
+        == (name == sender or ((old self).state(name) is not none and @state(name) is none))
+    }
+  }
+
+  claim if succeeds {
+    (old self).is_in_order_before(result.advanced, sender)
+      and (old self).is_in_order_before(result.finished, sender)
+  }
+
+  // Those that remain keep their order.
+  claim if succeeds {
+    @names() == (old self).names().filter(name => not result.finished.has(name))
+  }
+
   if @states.has(sender) { fail NameTaken { name: sender } }
 
   // Only this value would happen, so a block on an equal request doesn't count against it.
   blockers = @blockers(event, [], blocks)
   if not blockers.is_empty() { fail SendBlocked { sender, blockers } }
 
-  var requesters = List<Text>()
-  for name, state in @states {
-    if requests(state).has(event) { requesters.push(name) }
-  }
-
-  var choice = @deliver(Request { event, requesters }, awaits, advance)
+  var choice =
+    @deliver(Request { event, requesters: @requesters(event, requests) }, awaits, advance)
+  spec finished = choice.finished
   choice.advanced.push(sender)
   choice.finished.push(sender)
+
+  // The sender was never among the names, so listing it as finished removes nobody.
+  proof filter_same(
+    (old self).names(),
+    name => not finished.has(name),
+    name => not choice.finished.has(name),
+  )
   choice
+}
+
+fn Runner.requesters<State: Owned, Event: Owned + Equal>(
+  self,
+  event: Event,
+  requests: pure fn(State) -> List<Event>,
+) -> List<Text> {
+  claim every name: Text { result.has(name) == @is_requester(name, event, requests) }
+
+  var names = List<Text>()
+  for name, state in @states {
+    if requests(state).has(event) { names.push(name) }
+  }
+
+  names
 }
 
 fn Runner.deliver<State: Owned, Event: Owned + Equal + Copy>(
@@ -606,6 +665,13 @@ pub spec fn Runner.is_in_order(self, names: [Text]) -> Bool {
   every i in 0..names.size {
     every j in 0..i { @rank(names[j]) < @rank(names[i]) }
   }
+}
+
+// Whether the names end with the sender's, and the rest are other scenarios', in order.
+pub spec fn Runner.is_in_order_before(self, names: [Text], sender: Str) -> Bool {
+  names.last() == sender
+    and @is_in_order(names[..names.size - 1])
+    and not names[..names.size - 1].has(sender)
 }
 
 // Whether the event isn't equal to itself, so that `==` can't say who requested it.
