@@ -59,6 +59,7 @@ demo/main.stet is a mixing plant with interlocks, which it also searches, and de
 | `join(name, state)` | Adds a scenario. It fails with `NameTaken` if one of that name is running. |
 | `leave(name)` | Removes a scenario, and says whether it was running. |
 | `step(requests, awaits, blocks, advance, select)` | Chooses one event, and advances the scenarios that requested or awaited it. |
+| `send(sender, event, requests, awaits, blocks, advance)` | Makes an outside event happen now. It fails with `NameTaken` or `SendBlocked`. |
 | `permitted(requests, blocks)` | Lists what a step could choose, such as a game's legal moves, and changes nothing. |
 | `search(requests, awaits, blocks, advance, limit, is_bad, owes_work)` | Tries every run for trouble, and changes nothing. |
 | `state(name)`, `names()` | Return one scenario's state, and the names of all that are running. |
@@ -74,7 +75,23 @@ Equal events may still differ, as 0.0 and -0.0 do, or two Sets in different orde
 
 An event that holds a NaN isn't equal to itself, so each request for it is a separate event, and happens separately.
 
-To bring in an event from outside, such as a player's move, join a scenario that requests it once and then finishes. If it's blocked, it waits until it isn't, so `leave` it to refuse the move.
+## Sending an outside event
+A button press, a sensor's report or a player's move can't wait its turn. `send` makes it happen at once, ahead of anything that's requested, and asks no selector. Put these lines before the bath's loop:
+
+```stet
+  sent = bath.send("guest", :cold, requests, awaits, blocks, advance)
+  Console.print("{sent.event} advances {sent.advanced.join(", ")}")
+  _ = bath.send("guest", :cold, requests, awaits, blocks, advance) catch refusal {
+    Console.print("{refusal}")
+  }
+```
+```text
+cold advances cold tap, alternate, guest
+the event sent by guest is blocked by alternate
+```
+The sender counts as a scenario that joins last, requests the event once and finishes on it. It needs no state, and its name is free again afterwards. What happens is the very value that was sent, and each scenario that awaits it or requests an equal event advances on it once. The answer is a `choice`, as a step gives, with the sender last in `advanced` and in `finished`.
+
+A send that fails changes nothing. It fails with `NameTaken` if a running scenario has the sender's name. Otherwise, **if any scenario blocks that very value, it fails with `SendBlocked`,** which has the `sender` and all the `blockers`. So interlocks cover outside events too, and a scenario shouldn't block a report that has to get through. A refused event isn't kept. To have one wait until it's permitted, join a scenario that requests it.
 
 ## Selectors
 A selector is given the permitted events, each with its `requesters`, and returns a position in that list. The list is never empty. It's in the order that the scenarios joined, and then in the order of their requests.
@@ -89,6 +106,8 @@ Unlike the other four functions, which are pure, your own selector may use ports
 
 ## Searching every run
 A jam may need one rare order of events. `search` tries every permitted event at every step, starting from the runner as it stands. A *situation* is the running scenarios' names and states, and one that's reached again counts once, so a system that loops can be searched.
+
+A search doesn't know what may be sent later, so its answer says nothing about runs with a send in them. To cover such an event, join a scenario that requests it, as the mixing plant does for its operator.
 
 Besides the four functions, it takes the most situations to look at, and two pure tests. `is_bad` is given a situation as a Runner. `owes_work` is given one scenario's state, and is true of a recipe but not of an interlock. Put these lines before the bath's loop:
 
@@ -126,7 +145,7 @@ A limit below 1 fails with `BadLimit`. An answer can be printed if its events ca
 
 A run has its `events`, and the `situation` at its end, which is a Runner that you can read or take steps from. Its `positions` are what a selector returns to take each event, which helps if an event holds a NaN and can't be found with `==`.
 
-Shorter runs come first, and runs of equal length go by their first differing event, in the order that a selector is offered them. The search reports the first situation that's bad or stalled, with the first run that reaches it, and one that's both is bad. A stall where nobody owes work, such as a game's end, is fine. Starvation is only looked for once every situation has been seen, with none bad or stalled. A scenario that some run can still advance isn't starved, even if a selector could put it off for ever, or its state would stay the same.
+Shorter runs come first, and runs of equal length go by their first differing event, in the order that a selector is offered them. The search reports the first situation that's bad or stalled, with the first run that reaches it, and one that's both is bad. A stall where nobody owes work, such as a game's end, is fine. Starvation is only looked for once every situation has been seen, with none bad or stalled. A scenario that some run can still advance isn't starved, even if a selector could put it off for ever, or its state would stay the same. **So a jammed recipe that also awaits a clock's tick isn't reported,** since each tick advances it.
 
 **The state type** has to be one that can be copied and be a Map's key. Integers, Bools, Texts, and Lists, records and variants of those all can. It can't hold a float, a Map, a Set or a record with its own `equals`, so use a Decimal or a sorted List in their place. A state that only grows, such as a count of ticks, makes situations without end, and the search never says all clear. Events need nothing more than a step does, and nor does a program that doesn't search.
 
@@ -136,6 +155,8 @@ A program that calls `search` can't be under `must not panic`, though `must only
 A step compares each request with the distinct events before it, and tests each distinct event against the scenarios. A repeat of a blocked event is first tested against that event's blocker, and against the rest only if it gets past that one. With one distinct request each, it takes about a microsecond for 20 scenarios, a millisecond for 1,000, and a tenth of a second for 10,000. A million scenarios that request the same event take a third of a second. 100,000 distinct events take about 8 seconds, even if one scenario requests them all.
 
 A stall costs more, since it tests every request against every scenario to find all the blockers. If they all request the same event, that takes under a millisecond for 1,000 scenarios, and 3 seconds for 100,000. To see whether a large system has stalled without asking why, call `permitted`.
+
+A send visits each scenario three or four times, and doesn't compare their requests with one another. It takes a quarter of a millisecond for 10,000 scenarios, and half a second to advance a million.
 
 `leave` visits every scenario, so calling it for each of 10,000 takes a third of a second, and for each of 100,000 about 40 seconds. To end a crowd at once, have them await an event and finish on it.
 
@@ -148,14 +169,16 @@ These hold whatever your four functions and your selector return:
 - A step stalls exactly when every request is blocked. A step that stalls or fails changes nothing.
 - A stall says that there are no requests only if that's so. Otherwise it has every requested event and no other, with exactly the scenarios that request an equal event, and exactly those that block any of those requests.
 - `permitted` only has events that are requested and not blocked, each with exactly its requesters. It has an equal event for every request that isn't blocked.
+- A send fails exactly when its sender's name is in use or some scenario blocks its event, with `NameTaken` just in the first case, and then changes nothing.
+- Otherwise the very value that was sent happens. Exactly the scenarios that request an equal event or await it advance, each to the state that `advance` gives it, and the rest are unchanged. The result names those that advanced and finished, and the sender once, last in both lists.
 - `join` fails only for a name that's in use, and neither it nor `leave` changes another scenario's state.
-- `names()` has exactly the scenarios that have a `state`, once each. `join` adds its name at the end, and `leave` and `step` keep the remaining names in order.
-- Each list of requesters, of blockers, and of those that advanced or finished is in that order too, with no name twice.
+- `names()` has exactly the scenarios that have a `state`, once each. `join` adds its name at the end, and `leave`, `step` and `send` keep the remaining names in order.
+- Each list of requesters, of a stall's blockers, and of those that advanced or finished is in that order too, with no name twice.
 - `permitted` and a stall list their events in the order that they were first requested, and no two are equal.
 
 These are proved for a selector that returns a position, which may be any number (proved.stet):
 - The selector is offered what `permitted` lists. The step takes the event at that position, and fails only if there's none.
-- While a scenario goes on blocking an event, that event never happens, however many steps are taken and whichever others join or leave. An equal one that it doesn't block still can.
+- While a scenario goes on blocking an event, that event never happens, however many steps are taken, whatever is sent, and whichever others join or leave. An equal one that it doesn't block still can.
 
 These are proved of `search`, whatever your six functions return, for events that are equal just when they're the same value. That leaves out floats, Sets and records with their own `equals`.
 - If it says all clear, then no run of permitted events ends in a situation that's bad, stalled while a scenario owes work, or has a starved scenario.
@@ -168,20 +191,21 @@ Those claims use their own definition of a step (search_terms.stet). proved.stet
 `first` is proved to pick the first, and `by_priority` the first of the highest. `by_number` picks the number modulo the length of the list, so consecutive numbers take each event in turn. The package's own code never panics, unless you call a ready-made selector yourself with an empty list.
 
 ### Where the proofs stop
-Generic code is proved one type at a time. These proofs are checked with Int for the states, and with three types of event: Int, F64, and a record whose own `equals` ignores a field. Those of `step` are also checked with the two demos' types and functions, and those of the selectors with Int events. Those of `search` are checked with Int states and events, and with the mixing plant's types and functions. They take it that `is_bad` can't tell apart two runners with the same names and states in the same order.
+Generic code is proved one type at a time. These proofs are checked with Int for the states, and with three types of event: Int, F64, and a record whose own `equals` ignores a field. Those of `step` are also checked with the two demos' types and functions, those of `send` with the mixing plant's, and those of the selectors with Int events. Those of `search` are checked with Int states and events, and with the mixing plant's types and functions. They take it that `is_bad` can't tell apart two runners with the same names and states in the same order.
 
 The code is the same for your types, but it relies on their `==`. If `a == b`, then `b == a` has to hold, and `a` and `b` have to equal the same events. Nothing is promised for an `equals` that breaks this, such as one that allows a tolerance.
 
-An event that isn't equal to itself, such as a NaN, is still only chosen if it's requested and not blocked, and a step still only stalls if every request is blocked. But it isn't proved who's listed as its requesters, who advances on it, where it comes in a list, or how often it's listed.
+An event that isn't equal to itself, such as a NaN, is still only chosen if it's requested and not blocked, and a step still only stalls if every request is blocked. But it isn't proved who's listed as its requesters, who advances on it, where it comes in a list, or how often it's listed. The proofs of `send` do cover such an event, which equals nobody's request.
 
 ## What's only tested
 - That of several equal requests, the one that's offered is the first that isn't blocked, and the one that a stall shows is the first (tests/equal_events.tests).
 - That each request for a NaN is listed in its place with its one requester, and advances just that scenario and those that await it (tests/floats.tests).
 - That a selector is asked once, and not at all in a stall, and that its own failure reaches the caller.
-- What a failure holds, and the text that a stall, a search's answer or a failure prints.
+- What a failure holds, such as a refused send's blockers, and the text that a stall, a search's answer or a failure prints.
 - That a search reports the first problem by the first run, that it only gives up when there are more situations than the limit, and the numbers in its answers. So are a run's `positions` and the order of a starved scenario's events. tests/search_model.tests compares all of those with a plain model, on generated systems.
 - A search whose events are floats, on two examples (tests/search.tests).
 - That a search of 100,000 situations takes under ten seconds (test/large_search.stet).
+- That 1,000 sends past 10,000 scenarios take under ten seconds (test/large_send.stet).
 - That a step which chooses an event stays fast when 100,000 scenarios request the same one, whether or not that one is blocked. test/large_stall.stet runs a stall of that size.
 
 tests/model.tests also compares the package with a plain model, on generated scenarios and on crowds with over a thousand scenarios or events.
