@@ -263,6 +263,22 @@ test "a scenario that's only ever advanced by what it awaits isn't starved" {
   expect search_with_all_owing(runner, _ => false) is :all_clear(3)
 }
 
+test "a jammed recipe that also awaits a clock's tick isn't reported" {
+  runner = with_clock(runner_of([("tap", :sequence(["hot"])), ("guard", :hold_back("hot"))]))
+  awaits_tick = each(false, true)
+  answer = runner.search(
+    requests,
+    (scenario, event) => awaits_tick and is_sequence(scenario) and event == "tick",
+    blocks,
+    (scenario, event) => if event == "tick" { scenario } else { advance(scenario, event) },
+    1_000,
+    _ => false,
+    is_sequence,
+  )
+
+  expect if awaits_tick { answer is :all_clear(1) } else { answer is :starved(_) }
+}
+
 data Wish { event: Text, owes_work: Bool }
 
 test "starved scenarios' events are listed in a stall's order, with requesters that owe nothing" {
