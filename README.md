@@ -149,7 +149,7 @@ Shorter runs come first, and runs of equal length go by their first differing ev
 
 **The state type** has to be one that can be copied and be a Map's key. Integers, Bools, Texts, and Lists, records and variants of those all can. It can't hold a float, a Map, a Set or a record with its own `equals`, so use a Decimal or a sorted List in their place. A state that only grows, such as a count of ticks, makes situations without end, and the search never says all clear. Events need nothing more than a step does, and nor does a program that doesn't search.
 
-A program that calls `search` can't be under `must not panic`, though `must only panic explicitly` works. Five of the search's indexes are proved safe in this package, but the prover doesn't accept that in a program which imports it.
+**For now, `stet release` refuses a program that imports this package and calls `search`** (REVIEWS.md). Five of the search's indexes are proved safe in this package, but not in a program which imports it. You can still build and test such a program, unless it's under `must not panic`.
 
 ## Cost
 A step compares each request with the distinct events before it, and tests each distinct event against the scenarios. A repeat of a blocked event is first tested against that event's blocker, and against the rest only if it gets past that one. With one distinct request each, it takes about a microsecond for 20 scenarios, a millisecond for 1,000, and a tenth of a second for 10,000. A million scenarios that request the same event take a third of a second. 100,000 distinct events take about 8 seconds, even if one scenario requests them all.
@@ -163,14 +163,14 @@ A send visits each scenario three or four times, and doesn't compare their reque
 A search calls `permitted` once for each situation, and copies and hashes the whole situation for each event that's permitted there. So its time grows with situations × permitted events × the size of a situation. It keeps every situation, up to one more than the limit, and a number for each step between them. Independent scenarios multiply the situations: five sequences of nine events have 100,000. With an Int for each state, those take a third of a second, and the million of six sequences take 5 seconds. With a List of Texts for each state, the 100,000 take 2 seconds and 200 MB.
 
 ## What's proved
-These hold whatever your four functions and your selector return:
+These hold whatever your four functions and your selector return. "Where the proofs stop", below, says which types they're checked with, and what they leave out for a NaN.
 - A chosen event is the very value that some scenario requested, and no scenario blocks it.
 - Exactly the scenarios that requested an equal event or awaited it advance, each to the state that `advance` gives it, and the rest are unchanged. The result names those that advanced and finished.
 - A step stalls exactly when every request is blocked. A step that stalls or fails changes nothing.
 - A stall says that there are no requests only if that's so. Otherwise it has every requested event and no other, with exactly the scenarios that request an equal event, and exactly those that block any of those requests.
 - `permitted` only has events that are requested and not blocked, each with exactly its requesters. It has an equal event for every request that isn't blocked.
-- A send fails exactly when its sender's name is in use or some scenario blocks its event, with `NameTaken` just in the first case, and then changes nothing.
-- Otherwise the very value that was sent happens. Exactly the scenarios that request an equal event or await it advance, each to the state that `advance` gives it, and the rest are unchanged. The result names those that advanced and finished, and the sender once, last in both lists.
+- A send fails with `NameTaken` if its sender's name is in use, or else with `SendBlocked` if some scenario blocks its event. A send that fails changes nothing.
+- Any other send succeeds, and the very value that was sent happens. Exactly the scenarios that request an equal event or await it advance, each to the state that `advance` gives it, and the rest are unchanged. The result names those that advanced and finished, and the sender once, last in both lists.
 - `join` fails only for a name that's in use, and neither it nor `leave` changes another scenario's state.
 - `names()` has exactly the scenarios that have a `state`, once each. `join` adds its name at the end, and `leave`, `step` and `send` keep the remaining names in order.
 - Each list of requesters, of a stall's blockers, and of those that advanced or finished is in that order too, with no name twice.
@@ -178,17 +178,21 @@ These hold whatever your four functions and your selector return:
 
 These are proved for a selector that returns a position, which may be any number (proved.stet):
 - The selector is offered what `permitted` lists. The step takes the event at that position, and fails only if there's none.
-- While a scenario goes on blocking an event, that event never happens, however many steps are taken, whatever is sent, and whichever others join or leave. An equal one that it doesn't block still can.
+- While a scenario goes on blocking an event, that event never happens, however many steps are taken, whatever is sent, and whichever others join or leave. An equal event that it doesn't block still can, so a block on just -0.0 doesn't stop 0.0.
 
-These are proved of `search`, whatever your six functions return, for events that are equal just when they're the same value. That leaves out floats, Sets and records with their own `equals`.
-- If it says all clear, then no run of permitted events ends in a situation that's bad, stalled while a scenario owes work, or has a starved scenario.
+These are proved of `search`, whatever your six functions return, as long as equal events are always the same value. That leaves out events that hold a float, a Map, a Set or a record with its own `equals`.
+- If it says all clear, then no run of permitted events ends in a situation that's bad, stalled while a scenario owes work, or has a starved scenario. A run is made of steps alone, so this says nothing about what follows a later `send`, `join` or `leave`.
 - A reported run's events are permitted in turn, and end in the reported situation.
-- That situation has the problem. A bad one is bad. A stalled one isn't bad, has every request blocked, and comes with exactly those that owe work and a true explanation. A starved one isn't stalled, and comes with exactly those that are starved and just the events that they request, each with exactly its requesters and blockers.
+- If it says bad, then `is_bad` is true of that situation.
+- If it says stalled, then every request there is blocked, and the situation isn't bad. The answer names exactly those that owe work, and explains the stall as a step would.
+- If it says starved, then other events can still happen there. The answer names exactly those that are starved, and lists just the events that they request, each with exactly its requesters and blockers.
 - It fails exactly when the limit is below 1. It can't change the runner, which it only reads.
 
-Those claims use their own definition of a step (search_terms.stet). proved.stet proves that `permitted` and `step` keep to it, and that after all clear, real steps to any positions never reach a bad situation, or stall while a scenario owes work.
+Nothing is proved about when a search gives up. That's only tested.
 
-`first` is proved to pick the first, and `by_priority` the first of the highest. `by_number` picks the number modulo the length of the list, so consecutive numbers take each event in turn. The package's own code never panics, unless you call a ready-made selector yourself with an empty list.
+The search's claims use their own definition of a step (search_terms.stet). proved.stet proves that `permitted` and `step` keep to it, and that after all clear, real steps to any positions never reach a bad situation, or stall while a scenario owes work.
+
+`first` is proved to pick the first, and `by_priority` the first of the highest. `by_number` picks the number modulo the length of the list, so consecutive numbers take each event in turn. The package's own code never panics, unless you call a ready-made selector yourself with an empty list. For `search`, that proof doesn't yet carry over to a program that imports the package, so such a program can't be released.
 
 ### Where the proofs stop
 Generic code is proved one type at a time. These proofs are checked with Int for the states, and with three types of event: Int, F64, and a record whose own `equals` ignores a field. Those of `step` are also checked with the two demos' types and functions, those of `send` with the mixing plant's, and those of the selectors with Int events. Those of `search` are checked with Int states and events, and with the mixing plant's types and functions. They take it that `is_bad` can't tell apart two runners with the same names and states in the same order.
@@ -202,7 +206,7 @@ An event that isn't equal to itself, such as a NaN, is still only chosen if it's
 - That each request for a NaN is listed in its place with its one requester, and advances just that scenario and those that await it (tests/floats.tests).
 - That a selector is asked once, and not at all in a stall, and that its own failure reaches the caller.
 - What a failure holds, such as a refused send's blockers, and the text that a stall, a search's answer or a failure prints.
-- That a search reports the first problem by the first run, that it only gives up when there are more situations than the limit, and the numbers in its answers. So are a run's `positions` and the order of a starved scenario's events. tests/search_model.tests compares all of those with a plain model, on generated systems.
+- That a search reports the first problem by the first run, and only gives up when there are more situations than the limit. The same goes for the numbers in its answers, a run's `positions` and the order of a starved scenario's events. tests/search_model.tests compares all of those with a plain model, on generated systems.
 - A search whose events are floats, on two examples (tests/search.tests).
 - That a search of 100,000 situations takes under ten seconds (test/large_search.stet).
 - That 1,000 sends past 10,000 scenarios take under ten seconds (test/large_send.stet).
