@@ -31,3 +31,22 @@ All callers were built programs in separate projects.
 - Searches along a million events, ending all clear, stalled or starved, take about a second each. So does a send that finishes a million scenarios. Starvation among 100,000 scenarios takes 0.2 s.
 - The slowest search was 10,000 situations of 1,000 independent scenarios, at 14 s and 700 MB. 400 requests that are always blocked take a search of 100,000 situations from 0.4 s to 6 s. Both follow from the README's costs.
 - Two slips were planted in a copy, and the prover refused both: a step that loses its scenarios when the selector fails, and a `permitted` that lists blocked events. So the claim at scenarios.stet:81 does its job, though the last session saw it called "empty".
+
+## 2027-01-06, second review, at 6bca929
+No new bug was found.
+
+The bug above is still there, and reaches libraries too. A package that imports this one and calls `search` passes `stet release`, but `stet release --lib js` fails on the same five indexes. A program that only searches in its tests does release.
+
+### For the owner to decide
+- **Joining a scenario doesn't always cover a send,** though README.md and the ticket say to do that. Let orders be equal if they're for the same dish, and let it be bad for the kitchen to get a spicy one. "a" requests the dish mild, and "guest" joins to request it spicy. Both finish on it. The search says `all clear: 2 situations`, since it only takes the first of equal requests. But if "guest" sends the spicy order instead, the situation is bad at once. Each call keeps its own rule, and it takes equal events that can be told apart, but README.md doesn't warn of it beside that advice.
+- **A counter that only grows hides starvation.** A recipe that's blocked for ever, beside a clock, is reported as starved at the start. If the clock counts its ticks, the answer is `gave up after 1,000,000 situations, with runs of up to 999,999 events covered`. README.md says so, but "covered" could be read as safe.
+
+### What was tried
+All callers were in separate projects.
+- Fourteen types, each as both state and event, give the same right answers in released programs that join, leave, step and send. They include optionals whose value is none, nested empty Lists, arrays, tuples, a recursive variant, i128, Box, Frozen, Deque and Map. All but the last two were also searched, in built programs.
+- States that can't be copied or that hold a function, and printing stalls whose events are tuples, Lists or records.
+- Each ready-made selector releases under `must not panic` and under `must only panic explicitly`. Without those, so does a caller whose `advance` has an unproved sum, and so does the tic-tac-toe demo.
+- A selector that waits and reads a file, and then picks an event, fails, or returns a position out of range.
+- JavaScript and Wasm builds agree on steps, refused sends and searches, with names such as `__proto__`, `10`, `2` and an emoji.
+- 200 tasks send to one runner through a shared port, and the events that get through still alternate, as its rule says.
+- A whole search of standard tic-tac-toe is all clear with 759,034 situations, in 11 s and 2 GB. A clock of 86,400 ticks with 100 listeners takes 5 s and 1.2 GB. A stall of 1,000 scenarios that each request the same 1,000 Texts takes 9 s. These follow from the README's costs.
