@@ -149,7 +149,7 @@ Shorter runs come first, and runs of equal length go by their first differing ev
 
 **The state type** has to be one that can be copied and be a Map's key. Integers, Bools, Texts, and Lists, records and variants of those all can. It can't hold a float, a Map, a Set or a record with its own `equals`, so use a Decimal or a sorted List in their place. A state that only grows, such as a count of ticks, makes situations without end, and the search never says all clear. Events need nothing more than a step does, and nor does a program that doesn't search.
 
-**For now, `stet release` refuses a program that imports this package and calls `search`** (REVIEWS.md). Five of the search's indexes are proved safe in this package, but not in a program which imports it. You can still build and test such a program, unless it's under `must not panic`.
+Under `must not panic`, Stet lets no code compare or hash a type that contains itself, since that could use up the stack. So there, a searched state can't be of such a type, and nor can any event. `must only panic explicitly` allows both.
 
 ## Cost
 A step compares each request with the distinct events before it, and tests each distinct event against the scenarios. A repeat of a blocked event is first tested against that event's blocker, and against the rest only if it gets past that one. With one distinct request each, it takes about a microsecond for 20 scenarios, a millisecond for 1,000, and a tenth of a second for 10,000. A million scenarios that request the same event take a third of a second. 100,000 distinct events take about 8 seconds, even if one scenario requests them all.
@@ -192,7 +192,7 @@ Nothing is proved about when a search gives up. That's only tested.
 
 The search's claims use their own definition of a step (search_terms.stet). proved.stet proves that `permitted` and `step` keep to it, and that after all clear, real steps to any positions never reach a bad situation, or stall while a scenario owes work.
 
-`first` is proved to pick the first, and `by_priority` the first of the highest. `by_number` picks the number modulo the length of the list, so consecutive numbers take each event in turn. The package's own code never panics, unless you call a ready-made selector yourself with an empty list. For `search`, that proof doesn't yet carry over to a program that imports the package, so such a program can't be released.
+`first` is proved to pick the first, and `by_priority` the first of the highest. `by_number` picks the number modulo the length of the list, so consecutive numbers take each event in turn. The package's own code never panics, unless you call a ready-made selector yourself with an empty list.
 
 ### Where the proofs stop
 Generic code is proved one type at a time. These proofs are checked with Int for the states, and with three types of event: Int, F64, and a record whose own `equals` ignores a field. Those of `step` are also checked with the two demos' types and functions, those of `send` with the mixing plant's, and those of the selectors with Int events. Those of `search` are checked with Int states and events, and with the mixing plant's types and functions. They take it that `is_bad` can't tell apart two runners with the same names and states in the same order.
@@ -208,6 +208,7 @@ An event that isn't equal to itself, such as a NaN, is still only chosen if it's
 - What a failure holds, such as a refused send's blockers, and the text that a stall, a search's answer or a failure prints.
 - That a search reports the first problem by the first run, and only gives up when there are more situations than the limit. The same goes for the numbers in its answers, a run's `positions` and the order of a starved scenario's events. tests/search_model.tests compares all of those with a plain model, on generated systems.
 - A search whose events are floats, on two examples (tests/search.tests).
+- That a separate project which searches can be released, as a program or for JavaScript, with or without a `must` line (test/release_examples.sh). test/release_types.sh tries nine pairs of state and event types.
 - That a search of 100,000 situations takes under ten seconds (test/large_search.stet).
 - That 1,000 sends past 10,000 scenarios take under ten seconds (test/large_send.stet).
 - That a step which chooses an event stays fast when 100,000 scenarios request the same one, whether or not that one is blocked. test/large_stall.stet runs a stall of that size.

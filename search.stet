@@ -259,21 +259,33 @@ fn Runner.after<State: Owned + Copy, Event: Owned + Equal + Copy>(
 //
 // A Map can't be a key, so each situation is kept as a list of its entries. Nobody joins during a
 // search, so the same scenarios always come in the same order.
+//
+// All that an index or a loop relies on is in the `where`, since an importer's release may not be
+// able to prove the claims. So the numbers are kept in Lists, whose items a `where` can follow.
 type Atlas<State: Owned + Key, Event: Owned> {
-  arrivals: Map<List<MapEntry<Text, State>>, Arrival<Event>?>,
+  // Unlike a Set, a Map can add a key and return its position with one lookup.
+  situations: Map<List<MapEntry<Text, State>>, ()>,
+  // For each situation, the step that first reached it. The start has none.
+  arrivals: List<Arrival<Event>?>,
   // For each situation, those from which one step leads to it.
   sources: List<List<Int>>,
-  // For each scenario, the situations in which some step advances it.
-  advances: Map<Text, Set<Int>>,
+  advances: Advances,
   // Each move that was added, which only the proofs keep.
   edges: ProofOnly<List<Edge<Event>>>,
 }
-  claim every at in 0..@arrivals.size { @arrivals.key_at(at).all_distinct(entry => entry.key) }
+  where arrivals.size == situations.size
+    and sources.size == situations.size
+    and sources.all(listed => listed.all(at => 0 <= at < sources.size))
+    and advances.situations.all(listed => listed.all(at => 0 <= at < sources.size))
+    and every at in 0..arrivals.size {
+      if arrivals[at] is some(arrival) { 0 <= arrival.source < at } else { at == 0 }
+    }
+  claim every at in 0..@situations.size { @situations.key_at(at).all_distinct(entry => entry.key) }
   claim every edge in @edges {
-    0 <= edge.source < @arrivals.size and 0 <= edge.target < @arrivals.size
+    0 <= edge.source < @situations.size and 0 <= edge.target < @situations.size
   }
   claim every at in 0..@arrivals.size {
-    if @arrivals.value_at(at) is some(arrival) {
+    if @arrivals[at] is some(arrival) {
       any edge in @edges {
         edge.source == arrival.source and edge.target == at and identical(edge.event, arrival.event)
       }
@@ -282,30 +294,20 @@ type Atlas<State: Owned + Key, Event: Owned> {
   claim every edge in @edges {
     0 <= edge.target < @sources.size
       and @sources[edge.target].has(edge.source)
-      and every name in edge.advanced { is_listed(@advances, name, edge.source) }
+      and every name in edge.advanced { @advances.has(name, edge.source) }
   }
   claim every target, listed in @sources {
     every source in listed {
       any edge in @edges { edge.source == source and edge.target == target }
     }
   }
-  claim every name, listed in @advances {
-    every source in listed {
+  claim every name: Text, source: Int {
+    if @advances.has(name, source) {
       any edge in @edges { edge.source == source and edge.advanced.has(name) }
     }
   }
-  claim @sources.size == @arrivals.size and @arrivals.size > 0
-  claim every at in 0..@arrivals.size {
-    if @arrivals.value_at(at) is some(arrival) { 0 <= arrival.source < at } else { at == 0 }
-  }
-  claim every listed in @sources {
-    every at in listed { 0 <= at < @sources.size }
-  }
-  claim every _, listed in @advances {
-    every at in listed { 0 <= at < @sources.size }
-  }
+  claim @situations.size > 0
 
-// The step that first reached a situation. The start has none.
 data Arrival<Event: Owned> { source: Int, position: Int, event: Event }
 
 fn Atlas.new<State: Owned + Key + Copy, Event: Owned>(start: Runner<State>) -> Atlas<State, Event> {
@@ -313,19 +315,20 @@ fn Atlas.new<State: Owned + Key + Copy, Event: Owned>(start: Runner<State>) -> A
     and identical(result.entries(0), start.entries())
     and result.edges.is_empty()
 
-  var arrivals = Map<List<MapEntry<Text, State>>, Arrival<Event>?>()
-  arrivals[start.states.entry_list()] = none
-  Atlas { arrivals, sources: [[]], advances: Map(), edges: proof_only([]) }
+  var situations = Map<List<MapEntry<Text, State>>, ()>()
+  situations[start.states.entry_list()] = ()
+  advances = Advances { names: Map(), situations: [] }
+  Atlas { situations, arrivals: [none], sources: [[]], advances, edges: proof_only([]) }
 }
 
-fn Atlas.size(self) -> Int { @arrivals.size }
+fn Atlas.size(self) -> Int { @situations.size }
 
 fn Atlas.situation<State: Owned + Key + Copy, Event: Owned>(self, at: Int) -> Runner<State> {
-  proved require 0 <= at < @size()
+  require 0 <= at < @size()
 
   claim identical(result.entries(), @entries(at))
 
-  Runner { states: Map.of(@arrivals.key_at(at), entry => (entry.key, entry.value)) }
+  Runner { states: Map.of(@situations.key_at(at), entry => (entry.key, entry.value)) }
 }
 
 // Records the move that's offered at `position` in the situation numbered `source`.
@@ -335,7 +338,7 @@ fn Atlas.add<State: Owned + Key + Copy, Event: Owned + Copy>(
   position: Int,
   move: Move<State, Event>,
 ) {
-  proved require 0 <= source < @size()
+  require 0 <= source < @size()
 
   claim @size() >= (old self).size()
   claim every at in 0..(old self).size() { identical(@entries(at), (old self).entries(at)) }
@@ -347,30 +350,46 @@ fn Atlas.add<State: Owned + Key + Copy, Event: Owned + Copy>(
     and identical(edge.advanced, move.choice.advanced)
     and identical(@entries(edge.target), move.situation.entries())
 
-  arrival = Arrival { source, position, event: move.choice.event }
-  target = @arrivals.position_or_insert(move.situation.states.entry_list(), arrival)
-  if target == @sources.size { @sources.push([]) }
+  target = @situations.position_or_insert(move.situation.states.entry_list(), ())
+  if @situations.size > @arrivals.size {
+    @arrivals.push(Arrival { source, position, event: move.choice.event })
+    @sources.push([])
+  }
+
   @sources[target].push(source)
   @edges = proof_only(
     @edges + [Edge { source, event: move.choice.event, advanced: move.choice.advanced, target }]
   )
-  list_under(edit @advances, move.choice.advanced, source)
+  @advances.add(move.choice.advanced, source, @sources.size)
 }
 
-// Adds the situation to each of these scenarios' sets.
-fn list_under(edit situations: Map<Text, Set<Int>>, names: [Text], at: Int) {
+// For each scenario, the situations in which some step advances it. Its list is at the same
+// position as its name.
+type Advances { names: Map<Text, ()>, situations: List<List<Int>> }
+  where situations.size == names.size
+
+// Lists situation `at`, which is one of `count`, under each of these scenarios.
+fn Advances.add(edit self, advanced: [Text], at: Int, count: Int) {
+  require 0 <= at < count, @situations.all(listed => listed.all(other => 0 <= other < count))
+
+  claim @situations.all(listed => listed.all(other => 0 <= other < count))
   claim every name: Text, other: Int {
-    is_listed(situations, name, other)
-      == (is_listed(old situations, name, other) or (names.has(name) and other == at))
+    @has(name, other) == ((old self).has(name, other) or (advanced.has(name) and other == at))
   }
 
-  for done, each_name in names {
+  for done, each_name in advanced {
+    invariant @situations.size == @names.size
+    invariant @situations.all(listed => listed.all(other => 0 <= other < count))
     invariant every name: Text, other: Int {
-      is_listed(situations, name, other)
-        == (is_listed(old situations, name, other) or (names[..done].has(name) and other == at))
+      @has(name, other)
+        == ((old self).has(name, other) or (advanced[..done].has(name) and other == at))
     }
 
-    situations.get_or_insert(each_name, Set()).add(at)
+    position = @names.position_or_insert(each_name, ())
+    if @names.size > @situations.size { @situations.push([]) }
+
+    // A situation's moves are added together, so if it's already listed, it's the last.
+    if @situations[position].last() != at { @situations[position].push(at) }
   }
 }
 
@@ -379,14 +398,14 @@ fn Atlas.run_to<State: Owned + Key + Copy, Event: Owned + Copy>(
   self,
   end: Int,
 ) -> Run<State, Event> {
-  proved require 0 <= end < @size()
+  require 0 <= end < @size()
 
   claim identical(result.situation, @situation(end)) and identical(result.events, @events_to(end))
 
   claim identical(result.situation.entries(), @entries(end))
 
   var events = List<Event>(), positions = List<Int>(), at = end
-  while @arrivals.value_at(at) is some(arrival) {
+  while @arrivals[at] is some(arrival) {
     decreases at
     invariant identical(@events_to(end), @events_to(at) + events.reversed())
 
@@ -404,9 +423,11 @@ fn Atlas.first_starved<State: Owned + Key + Copy, Event: Owned>(
   self,
   owes_work: pure fn(State) -> Bool,
 ) -> (Int, List<Text>)? {
+  // This stands alone so that an importer's release can use it, to prove a guard in `search`.
+  claim if result is some((at, _)) { 0 <= at < @size() }
+
   claim if result is some((at, names)) {
-    0 <= at < @size()
-      and names.size > 0
+    names.size > 0
       and @situation(at).is_in_order(names)
       and every name: Text { names.has(name) == @starves(at, name, owes_work) }
   }
@@ -418,8 +439,8 @@ fn Atlas.first_starved<State: Owned + Key + Copy, Event: Owned>(
   }
 
   var can_advance = Map<Text, Set<Int>>()
-  for name, _ in @advances {
-    invariant every other, _ in @advances { _rest.has(other) or can_advance.has(other) }
+  for name, _ in @advances.names {
+    invariant every other, _ in @advances.names { _rest.has(other) or can_advance.has(other) }
     invariant every other, found in can_advance {
       every at in 0..@size() {
         found.has(at) == any steps: Int { @reaches(at, other, steps) }
@@ -456,34 +477,35 @@ fn is_listed(situations: Map<Text, Set<Int>>, name: Str, at: Int) -> Bool {
 // Returns the situations from which some run advances the scenario, by working backward from those
 // in which one step does.
 fn Atlas.can_advance(self, name: Str) -> Set<Int> {
-  proved require @advances.has(name)
-
   claim every at in 0..@size() {
     result.has(at) == any steps: Int { @reaches(at, name, steps) }
   }
 
-  var found = copy @advances[name], done = 0
-  while done < found.size {
-    decreases @size() - done
-    invariant 0 <= done <= found.size
-    invariant every at in found { 0 <= at < @size() }
+  position = @advances.names.position(name) else return Set()
+  var found = Set<Int>(), queue = List<Int>()
+  enqueue(edit found, edit queue, @advances.situations[position], @size())
+
+  // No situation is queued twice, so this reaches the end of the queue.
+  for done in 0..@size() {
+    invariant queue.all(at => 0 <= at < @size())
+    invariant queue == found.keys() and done <= queue.size
     invariant every at in found { @reaches(at, name, done + 1) }
-    invariant every at in @advances[name] { found.has(at) }
+    invariant every at in @advances.situations[position] { found.has(at) }
     invariant every i in 0..done {
-      every source in @sources[found.key_at(i)] { found.has(source) }
+      every source in @sources[queue[i]] { found.has(source) }
     }
 
+    target = queue.get(done) else break
     prove every at in found { @reaches(at, name, done + 2) } by {
       @reaches_further(at, name, done + 1)
     }
 
-    prove @reaches(found.key_at(done), name, done + 1)
-    prove every source in @sources[found.key_at(done)] { @reaches(source, name, done + 2) }
-    proof pigeonhole_in_range(found.keys(), at => at, 0, @size())
-    found.extend(@sources[found.key_at(done)])
-    done += 1
+    prove @reaches(target, name, done + 1)
+    prove every source in @sources[target] { @reaches(source, name, done + 2) }
+    enqueue(edit found, edit queue, @sources[target], @size())
   }
 
+  proof pigeonhole_in_range(found.keys(), at => at, 0, @size())
   prove every at: Int, steps: Int {
     if @reaches(at, name, steps) { found.has(at) }
   } by {
@@ -491,4 +513,25 @@ fn Atlas.can_advance(self, name: Str) -> Set<Int> {
   }
 
   found
+}
+
+// Adds to the queue those of these situations, out of `count`, that haven't been found before.
+fn enqueue(edit found: Set<Int>, edit queue: List<Int>, situations: [Int], count: Int) {
+  require queue.all(at => 0 <= at < count), situations.all(at => 0 <= at < count)
+
+  claim queue.all(at => 0 <= at < count)
+  claim if (old queue) == (old found).keys() { queue == found.keys() }
+  claim queue.size >= (old queue).size and every i, at in old queue { queue[i] == at }
+  claim every at: Int { found.has(at) == ((old found).has(at) or situations.has(at)) }
+
+  for done, situation in situations {
+    invariant queue.all(at => 0 <= at < count)
+    invariant if (old queue) == (old found).keys() { queue == found.keys() }
+    invariant queue.size >= (old queue).size and every i, at in old queue { queue[i] == at }
+    invariant every at: Int {
+      found.has(at) == ((old found).has(at) or situations[..done].has(at))
+    }
+
+    if found.add(situation) { queue.push(situation) }
+  }
 }

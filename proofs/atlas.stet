@@ -8,7 +8,11 @@ spec fn Atlas.entries<State: Owned + Key + Copy, Event: Owned>(
   self,
   at: Int,
 ) -> [MapEntry<Text, State>] {
-  if 0 <= at < @arrivals.size { @arrivals.key_at(at) } else { [] }
+  if 0 <= at < @situations.size { @situations.key_at(at) } else { [] }
+}
+
+spec fn Advances.has(self, name: Str, at: Int) -> Bool {
+  @names.position(name) is some(position) and @situations[position].has(at)
 }
 
 // Whether each edge is what a step could do.
@@ -35,7 +39,7 @@ spec fn Atlas.has_real_edges<State: Owned + Key + Copy, Event: Owned + Equal + C
 spec fn Atlas.events_to(self, at: Int) -> [Event] {
   decreases at
 
-  if 0 <= at < @arrivals.size and @arrivals.value_at(at) is some(arrival) {
+  if 0 <= at < @arrivals.size and @arrivals[at] is some(arrival) {
     @events_to(arrival.source) + [arrival.event]
   } else {
     []
@@ -59,7 +63,7 @@ proof fn Atlas.route_is_real<State: Owned + Key + Copy, Event: Owned + Equal + C
       and identical(end, @entries(at))
   }
 
-  if @arrivals.value_at(at) is some(arrival) {
+  if @arrivals[at] is some(arrival) {
     @route_is_real(arrival.source, requests, awaits, blocks, advance)
   }
 }
@@ -155,7 +159,7 @@ proof fn Atlas.has_every_run<State: Owned + Key + Copy, Event: Owned + Equal + C
 spec fn Atlas.reaches(self, at: Int, name: Str, steps: Int) -> Bool {
   decreases steps
 
-  claim if result { @advances.has(name) }
+  claim if result { @advances.names.has(name) }
 
   steps > 0 and any edge in @edges {
     edge.source == at and (edge.advanced.has(name) or @reaches(edge.target, name, steps - 1))
