@@ -214,3 +214,60 @@ test "it agrees on 2,000 systems, which give every answer after runs of several 
 
   expect kinds.size == 5 and kinds.all((_, count) => count >= 5)
 }
+
+// Returns every situation that steps and real sends of the event can reach.
+fn System.situations_with_sends(self, sent: Int) -> Set<Situation> {
+  var seen = Set<Situation>(), waiting: List<Runner<Int>> = [@runner()]
+  while waiting.pop() is some(runner) {
+    if not seen.add(situation_of(runner)) { continue }
+    steps = @extensions(Path { positions: [], events: [], end: runner, advanced: [] })
+    waiting.append(steps.map(step => step.end))
+
+    var next = copy runner
+    _ = next.send(
+      "guest",
+      sent,
+      state => @phases[state].requests,
+      (state, event) => @phases[state].awaits.has(event),
+      (state, event) => @phases[state].blocks.has(event),
+      (state, event) => @phases[state].next[event],
+    ) catch scenarios.SendBlocked(_) {
+      continue
+    }
+
+    waiting.push(next)
+  }
+
+  seen
+}
+
+// Whether a search reaches a wanted situation, once a stand-in has joined as the README advises.
+fn System.finds_with_stand_in(self, sent: Int, is_wanted: pure fn(Situation) -> Bool) -> Bool {
+  stand_in = @phases.size
+  var runner = @runner()
+  runner.join("guest", stand_in)
+  answer = runner.search(
+    state => if state == stand_in { [sent] } else { @phases[state].requests },
+    (state, event) => state != stand_in and @phases[state].awaits.has(event),
+    (state, event) => state != stand_in and @phases[state].blocks.has(event),
+    (state, event) => if state == stand_in { none } else { @phases[state].next[event] },
+    limit: 100_000,
+    is_bad: now => is_wanted(situation_of(now).filter(((name, _)) => name != "guest")),
+    owes_work: _ => false,
+  )
+
+  answer is :bad(_)
+}
+
+test "on 300 systems, a search with a stand-in reaches just what steps and sends can" {
+  var rng = random.new(1)
+  for _ in 0..300 {
+    system = random_system(edit rng)
+    sent = rng.below(2)
+    reachable = system.situations_with_sends(sent)
+    expect not system.finds_with_stand_in(sent, situation => not reachable.has(situation))
+    for wanted in reachable {
+      expect system.finds_with_stand_in(sent, situation => situation == wanted)
+    }
+  }
+}
