@@ -107,7 +107,7 @@ Unlike the other four functions, which are pure, your own selector may use ports
 ## Searching every run
 A jam may need one rare order of events. `search` tries every permitted event at every step, starting from the runner as it stands. A *situation* is the running scenarios' names and states, and one that's reached again counts once, so a system that loops can be searched.
 
-A search doesn't know what may be sent later, so its answer says nothing about runs with a send in them. To cover such an event, join a scenario that requests it, as the mixing plant does for its operator.
+A search doesn't know what may be sent later, so its answer says nothing about runs with a send in them. "Covering a send", below, says how to include one.
 
 Besides the four functions, it takes the most situations to look at, and two pure tests. `is_bad` is given a situation as a Runner. `owes_work` is given one scenario's state, and is true of a recipe but not of an interlock. Put these lines before the bath's loop:
 
@@ -150,6 +150,12 @@ Shorter runs come first, and runs of equal length go by their first differing ev
 **The state type** has to be one that can be copied and be a Map's key. Integers, Bools, Texts, and Lists, records and variants of those all can. It can't hold a float, a Map, a Set or a record with its own `equals`, so use a Decimal or a sorted List in their place. A state that only grows, such as a count of ticks, makes situations without end, and the search never says all clear. Events need nothing more than a step does, and nor does a program that doesn't search.
 
 Under `must not panic`, Stet lets no code compare or hash a type that contains itself, since that could use up the stack. So there, a searched state can't be of such a type, and nor can any event. `must only panic explicitly` allows both.
+
+### Covering a send
+To have a search cover an event that may be sent, join a scenario that stands in for the sender. It requests the event, blocks nothing and owes no work. `is_bad` should ignore it, since it isn't there in the real system.
+- **The stand-in has to go on requesting the event for as long as it may still be sent.** The simplest one requests it for ever, and advances to the same state. One that requests it once also finishes on another scenario's equal request. So the search would miss a guest's knock that's sent after the postman's, and could say all clear.
+- **It's only sure to cover the send if equal events are always the same value.** A search takes just the first of equal requests that isn't blocked, while a send makes its very value happen. So if orders for the same dish are equal, an earlier mild order hides the stand-in's spicy one. Use a type in which they aren't equal.
+- **The search then counts on the event,** so a system that's only waiting for it isn't reported as stalled or starved. To see what happens if it's never sent, search without the stand-in too.
 
 ## Cost
 A step compares each request with the distinct events before it, and tests each distinct event against the scenarios. A repeat of a blocked event is first tested against that event's blocker, and against the rest only if it gets past that one. With one distinct request each, it takes about a microsecond for 20 scenarios, a millisecond for 1,000, and a tenth of a second for 10,000. A million scenarios that request the same event take a third of a second. 100,000 distinct events take about 8 seconds, even if one scenario requests them all.
@@ -207,6 +213,7 @@ An event that isn't equal to itself, such as a NaN, is still only chosen if it's
 - That a selector is asked once, and not at all in a stall, and that its own failure reaches the caller.
 - What a failure holds, such as a refused send's blockers, and the text that a stall, a search's answer or a failure prints.
 - That a search reports the first problem by the first run, and only gives up when there are more situations than the limit. The same goes for the numbers in its answers, a run's `positions` and the order of a starved scenario's events. tests/search_model.tests compares all of those with a plain model, on generated systems.
+- The advice on covering a send (tests/stand_in.tests). On generated systems, a search with a stand-in that requests for ever reaches just the situations that steps and real sends can (tests/search_model.tests).
 - A search whose events are floats, on two examples (tests/search.tests).
 - That a separate project which searches can be released, as a program or for JavaScript, with or without a `must` line (test/release_examples.sh). test/release_types.sh tries nine pairs of state and event types.
 - That a search of 100,000 situations takes under ten seconds (test/large_search.stet).

@@ -96,7 +96,9 @@ fn main() {
   run_until_stalled(edit plant)
 
   // Picking the first event would finish the syrup, but a search tries every order. It doesn't know
-  // what may be sent, so here the operator joins as a scenario.
+  // what may be sent, so here the operator joins as a scenario. One request is only enough because
+  // the operator closes the lid once and nobody else requests that. See "Covering a send" in
+  // README.md.
   Console.print("\nWhat if the operator may close the lid at any time?")
   var trial = syrup_plant()
   trial.join("operator", :sequence([:close_lid]))

@@ -250,7 +250,7 @@ fn System.finds_with_stand_in(self, sent: Int, is_wanted: pure fn(Situation) -> 
     state => if state == stand_in { [sent] } else { @phases[state].requests },
     (state, event) => state != stand_in and @phases[state].awaits.has(event),
     (state, event) => state != stand_in and @phases[state].blocks.has(event),
-    (state, event) => if state == stand_in { none } else { @phases[state].next[event] },
+    (state, event) => if state == stand_in { state } else { @phases[state].next[event] },
     limit: 100_000,
     is_bad: now => is_wanted(situation_of(now).filter(((name, _)) => name != "guest")),
     owes_work: _ => false,
