@@ -341,7 +341,52 @@ test "the other answers print their numbers" {
   expect "{search(bath(colds: 3))}" == "all clear: 7 situations"
   expect "{search(runner_of([]))}" == "all clear: 1 situation"
   expect "{search(bath(colds: 3), 6)}"
-    == "gave up after 6 situations, with runs of up to 5 events covered"
+    == "gave up after 6 situations: no run of up to 5 events is bad or stalled, and starvation wasn't checked"
+}
+
+type Kitchen = recipe | heat_lock | ticks(Int)
+
+fn kitchen_requests(state: Kitchen) -> List<Text> {
+  match state {
+    :recipe => ["heat"]
+    :heat_lock => []
+    :ticks(_) => ["tick"]
+  }
+}
+
+// The recipe is starved from the start, beside a clock whose count goes on by `next_count`.
+fn search_locked_recipe(limit: Int, next_count: pure fn(Int) -> Int) -> Text {
+  var runner = Runner<Kitchen>.new()
+  runner.join("recipe", :recipe)
+  runner.join("lock", :heat_lock)
+  runner.join("clock", :ticks(0))
+  answer = runner.search(
+    kitchen_requests,
+    (_, _) => false,
+    (state, event) => state is :heat_lock and event == "heat",
+    (state, _) => if state is :ticks(count) { :ticks(next_count(count)) } else { none },
+    limit,
+    _ => false,
+    state => state is :recipe,
+  )
+
+  "{answer}"
+}
+
+test "a search that gives up on an endless clock says that it didn't check for starvation" {
+  expect search_locked_recipe(1_000, count => count + 1)
+    == "gave up after 1,000 situations: no run of up to 999 events is bad or stalled, and starvation wasn't checked"
+  expect search_locked_recipe(1, count => count + 1)
+    == "gave up after 1 situation: no run of up to 0 events is bad or stalled, and starvation wasn't checked"
+}
+
+test "with a clock that wraps, starvation is reported once the limit takes in every situation" {
+  expect search_locked_recipe(2, count => (count + 1) % 3)
+    == "gave up after 2 situations: no run of up to 1 event is bad or stalled, and starvation wasn't checked"
+  expect search_locked_recipe(3, count => (count + 1) % 3) == """
+    starved: recipe owes work but can never advance
+    heat is requested by recipe but blocked by lock
+    """
 }
 
 test "events may be floats, and a run's positions tell one NaN from another" {
