@@ -215,6 +215,26 @@ test "it agrees on 2,000 systems, which give every answer after runs of several 
   expect kinds.size == 5 and kinds.all((_, count) => count >= 5)
 }
 
+test "a search that gives up doesn't seem to rule out trouble that a longer one finds" {
+  var rng = random.new(1), hidden_starvations = 0
+  for _ in 0..2_000 {
+    system = random_system(edit rng)
+    answer = system.search(1 + rng.below(6))
+    :gave_up(coverage) = answer else continue
+    match system.search(10_000) {
+      :bad(run) => expect run.events.size > coverage.run_length
+      :stalled(jam) => expect jam.run.events.size > coverage.run_length
+      :starved(_) => {
+        expect "{answer}".contains("starvation wasn't checked")
+        hidden_starvations += 1
+      }
+      :all_clear(_) | :gave_up(_) => {}
+    }
+  }
+
+  expect hidden_starvations >= 5
+}
+
 // Returns every situation that steps and real sends of the event can reach.
 fn System.situations_with_sends(self, sent: Int) -> Set<Situation> {
   var seen = Set<Situation>(), waiting: List<Runner<Int>> = [@runner()]
