@@ -139,7 +139,12 @@ With three of cold in place of two, it prints `all clear: 7 situations`.
 | `:stalled(jam)` | A run reaches a stall while some scenario owes work. | The `run`, all those `owing`, and the `stall` that a step would give |
 | `:starved(found)` | After a run, a scenario owes work and no run ever advances it, though other events go on. | The `run`, all those `starved`, and in `blocked` each event that they request, as a stall would list it |
 | `:all_clear(count)` | Every situation was seen, and none has any of these problems. | How many there are |
-| `:gave_up(coverage)` | There are more situations than the limit, and none of those looked at is bad or stalled. | How many `situations` were looked at, and the greatest `run_length` up to which every run was covered |
+| `:gave_up(coverage)` | There are more situations than the limit, and none of those looked at is bad or stalled. Starvation wasn't checked. | How many `situations` were looked at, and the greatest `run_length` up to which every run was seen not to be bad or stalled |
+
+**A search that gave up says nothing about starvation,** so a scenario may be starved from the very start. With three of cold and a limit of 6, the bath's search prints:
+```text
+gave up after 6 situations: no run of up to 5 events is bad or stalled, and starvation wasn't checked
+```
 
 A limit below 1 fails with `BadLimit`. An answer can be printed if its events can, and its names are in the order of joining.
 

@@ -33,7 +33,8 @@ pub data Starvation<State: Owned, Event: Owned> {
   blocked: List<BlockedRequest<Event>>,
 }
 
-// How many situations were looked at. They cover every run of up to `run_length` events.
+// How many situations were looked at. No run of up to `run_length` events is bad, or stalls while a
+// scenario owes work. Starvation wasn't checked, even at the start.
 pub data Coverage { situations: Int, run_length: Int }
 
 Answer<State: Owned, Event: Owned + Shown> is Shown {
@@ -50,7 +51,8 @@ Answer<State: Owned, Event: Owned + Shown> is Shown {
       :gave_up(coverage) => {
         seen = coverage.situations.with_noun("situation", "situations")
         length = coverage.run_length.with_noun("event", "events")
-        "gave up after {seen}, with runs of up to {length} covered"
+        checked = "no run of up to {length} is bad or stalled"
+        "gave up after {seen}: {checked}, and starvation wasn't checked"
       }
     }
   }
