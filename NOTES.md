@@ -2,7 +2,6 @@
 
 ## Open questions about the spec
 - **Is it enough that a recursive state can be searched everywhere but under `must not panic`?** Under that line, Stet refuses any code that compares or hashes a type which contains itself, and a search has to compare states to count a situation once. So such a program releases if it only steps, but not if it searches. This is taken to be the caller's own choice of line and type, and README.md says so. `must only panic explicitly` releases.
-- **Should a send get past a block?** The ticket says that a sent event happens at once, and doesn't mention blocks. But rule 2 and SPEC.md say that a blocked event never happens, and the sender counts as a scenario that requests it. So a blocked send fails, names its blockers and changes nothing. The cost is that a sensor's report of something that has already happened can be refused, so scenarios shouldn't block such reports. The alternative would let any caller get past a safety interlock.
 
 ## Rules that must always hold
 1. Nothing happens that no scenario asked for, whatever the selector does. A sender counts as a scenario that joins last, requests its event once, and finishes on it.
