@@ -380,8 +380,6 @@ fn Advances.add(edit self, advanced: [Text], at: Int, count: Int) {
   }
 
   for done, each_name in advanced {
-    invariant @situations.size == @names.size
-    invariant @situations.all(listed => listed.all(other => 0 <= other < count))
     invariant every name: Text, other: Int {
       @has(name, other)
         == ((old self).has(name, other) or (advanced[..done].has(name) and other == at))
@@ -526,14 +524,7 @@ fn enqueue(edit found: Set<Int>, edit queue: List<Int>, situations: [Int], count
   claim queue.size >= (old queue).size and every i, at in old queue { queue[i] == at }
   claim every at: Int { found.has(at) == ((old found).has(at) or situations.has(at)) }
 
-  for done, situation in situations {
-    invariant queue.all(at => 0 <= at < count)
-    invariant if (old queue) == (old found).keys() { queue == found.keys() }
-    invariant queue.size >= (old queue).size and every i, at in old queue { queue[i] == at }
-    invariant every at: Int {
-      found.has(at) == ((old found).has(at) or situations[..done].has(at))
-    }
-
+  for situation in situations {
     if found.add(situation) { queue.push(situation) }
   }
 }
