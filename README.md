@@ -173,6 +173,8 @@ A send visits each scenario three or four times, and doesn't compare their reque
 
 A search calls `permitted` once for each situation, and copies and hashes the whole situation for each event that's permitted there. So its time grows with situations × permitted events × the size of a situation. It keeps every situation, up to one more than the limit, and a number for each step between them. Independent scenarios multiply the situations: five sequences of nine events have 100,000. With an Int for each state, those take a third of a second, and the million of six sequences take 5 seconds. With a List of Texts for each state, the 100,000 take 2 seconds and 200 MB.
 
+In a test or under `stet run`, a large search may have Stet note that it's skipping slow checks of contracts. The package's are proved, so a build or a release doesn't run them.
+
 ## What's proved
 These hold whatever your four functions and your selector return. "Where the proofs stop", below, says which types they're checked with, and what they leave out for a NaN.
 - A chosen event is the very value that some scenario requested, and no scenario blocks it.
@@ -203,7 +205,7 @@ Nothing is proved about when a search gives up. That's only tested.
 
 The search's claims use their own definition of a step (search_terms.stet). proved.stet proves that `permitted` and `step` keep to it, and that after all clear, real steps to any positions never reach a bad situation, or stall while a scenario owes work.
 
-`first` is proved to pick the first, and `by_priority` the first of the highest. `by_number` picks the number modulo the length of the list, so consecutive numbers take each event in turn. The package's own code never panics, unless you call a ready-made selector yourself with an empty list.
+`first` is proved to pick the first, and `by_priority` the first of the highest. `by_number` picks the number modulo the length of the list, so consecutive numbers take each event in turn. The package's own code never panics, unless you call a ready-made selector yourself with an empty list, or a state or an event is nested so deeply that comparing it uses up the stack.
 
 ### Where the proofs stop
 Generic code is proved one type at a time. These proofs are checked with Int for the states, and with three types of event: Int, F64, and a record whose own `equals` ignores a field. Those of `step` are also checked with the two demos' types and functions, those of `send` with the mixing plant's, and those of the selectors with Int events. Those of `search` are checked with Int states and events, and with the mixing plant's types and functions. They take it that `is_bad` can't tell apart two runners with the same names and states in the same order.
