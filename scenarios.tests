@@ -1,3 +1,5 @@
+import ./tests/cast { runner_of }
+
 test "a name that's in use is refused, and its scenario is left alone" {
   var runner = Runner<Int>.new()
   runner.join("timer", 1)
@@ -28,12 +30,6 @@ data Stance {
   blocks: List<Event> = [],
   until: Event? = none,
   seen: List<Event> = [],
-}
-
-fn runner_of(scenarios: [(Str, Stance)]) -> Runner<Stance> {
-  var runner = Runner<Stance>.new()
-  for (name, stance) in scenarios { runner.join(name, stance) }
-  runner
 }
 
 fn permitted(runner: Runner<Stance>) -> List<Request<Event>> {
@@ -150,7 +146,7 @@ test "an event may be a float, even one that isn't equal to itself" {
 }
 
 test "with no scenarios there are no requests" {
-  var runner = runner_of([])
+  var runner = Runner<Stance>.new()
   expect step(edit runner, _ => 0) is :stalled(stall) and "{stall}" == "there are no requests"
 }
 

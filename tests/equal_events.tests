@@ -1,6 +1,7 @@
 // Two events can be equal, and still be told apart by `blocks`. They count as one event, which is
 // offered as the first of its requests that isn't blocked.
 import scenarios { BlockedRequest, Choice, Outcome, Request, Runner }
+import ./cast { numbered }
 
 type Zero = wants(F64) | no_minus | saw(F64)
 
@@ -42,8 +43,7 @@ fn step(edit runner: Runner<Diner>) -> Outcome<Order> {
 }
 
 test "each dish is offered as its first order that nobody forbids" (diners: List<Diner>) {
-  var runner = Runner<Diner>.new()
-  for at, diner in diners { runner.join("{at}", diner) }
+  var runner = numbered(diners)
 
   orders = diners.flat_map(diner => diner.orders)
   allowed = orders.filter(order => not diners.any(diner => forbids(diner, order)))
@@ -91,8 +91,7 @@ test "a stall names the same blockers, whichever of two equal requests comes fir
 test "a stall names for each dish just those that forbid some order of it" (diners: List<Diner>) {
   // The kitchen makes sure of a stall.
   everyone = diners + [Diner { forbids: [:small, :medium, :large] }]
-  var runner = Runner<Diner>.new()
-  for at, diner in everyone { runner.join("{at}", diner) }
+  var runner = numbered(everyone)
 
   orders = diners.flat_map(diner => diner.orders)
   :stalled(:all_blocked(blocked)) = step(edit runner) else {

@@ -1,6 +1,7 @@
 // The proofs say little about an event that isn't equal to itself. So this compares the package
 // with a plain model on floats, where each request for a NaN is an event of its own.
-import scenarios { Runner }
+import scenarios
+import ./cast { numbered }
 
 type Reading = zero | minus_zero | one | nan
 
@@ -46,12 +47,6 @@ fn groups_of(sensors: [Sensor]) -> List<Group> {
   groups.values()
 }
 
-fn runner_of(sensors: [Sensor]) -> Runner<Sensor> {
-  var runner = Runner<Sensor>.new()
-  for at, sensor in sensors { runner.join("{at}", sensor) }
-  runner
-}
-
 test "a reading advances just its requesters and those that await it" (
   sensors: List<Sensor>,
   number: Int,
@@ -61,7 +56,7 @@ test "a reading advances just its requesters and those that await it" (
     (free, group.requesters)
   })
 
-  var runner = runner_of(sensors)
+  var runner = numbered(sensors)
   offered = runner.permitted(requests, blocks)
   expect offered.map(request => (reading_of(request.event), request.requesters)) == expected
 
@@ -99,7 +94,7 @@ test "a stall lists each reading with its requesters and blockers" (some_sensors
     (group.readings[0], group.requesters, blockers)
   })
 
-  var runner = runner_of(sensors)
+  var runner = numbered(sensors)
   expect runner.step(requests, awaits, blocks, advance, scenarios.first)
       is :stalled(:all_blocked(blocked))
     and blocked.map(request => (reading_of(request.event), request.requesters, request.blockers))

@@ -1,90 +1,12 @@
 // The search, on small systems whose answers are known.
-import scenarios { Answer, BadLimit, BlockedRequest, Coverage, Runner }
-
-type Scenario =
-  // Requests its events one after another, and then finishes.
-  | sequence(List<Text>)
-  // Requests "tick" for ever, and counts each one.
-  | counter(Int)
-  // Blocks one of "hot" and "cold" until the other has happened, and then swaps them.
-  | hold_back(Text)
-  // Blocks taking its item while that's held.
-  | lock(Text, Bool)
-  // Only awaits "knock".
-  | porter
-  // Requests "tick" for ever, and never changes.
-  | clock
-
-fn requests(scenario: Scenario) -> List<Text> {
-  match scenario {
-    :sequence(events) => events.first_items(1)
-    :counter(_) | :clock => ["tick"]
-    :hold_back(_) | :lock(_, _) | :porter => []
-  }
+import ./cast {
+  Scenario, advance, awaits, blocks, is_sequence, letters, new_bath, requests, runner_of, search,
+  step,
 }
-
-fn awaits(scenario: Scenario, event: Text) -> Bool {
-  match scenario {
-    :hold_back(_) => true
-    :lock(item, _) => event.ends_with(item)
-    :porter => event == "knock"
-    else => false
-  }
-}
-
-fn blocks(scenario: Scenario, event: Text) -> Bool {
-  match scenario {
-    :hold_back(held) => event == held
-    :lock(item, is_held) => is_held and event.ends_with("takes {item}")
-    else => false
-  }
-}
-
-fn advance(scenario: Scenario, event: Text) -> Scenario? {
-  match scenario {
-    :sequence(events) => if events.size > 1 { :sequence(events[1..]) } else { none }
-    :counter(count) => :counter(count + 1)
-    :hold_back(_) => :hold_back(event)
-    :lock(item, _) => :lock(item, event.contains("takes"))
-    :porter => none
-    :clock => :clock
-  }
-}
-
-fn is_sequence(scenario: Scenario) -> Bool { scenario is :sequence(_) }
-
-fn runner_of(cast: [(Str, Scenario)]) -> Runner<Scenario> {
-  var runner = Runner<Scenario>.new()
-  for (name, scenario) in cast { runner.join(name, scenario) }
-  runner
-}
-
-fn search(runner: Runner<Scenario>, limit: Int = 1_000) -> Answer<Scenario, Text> {
-  search_for(runner, _ => false, limit)
-}
-
-fn search_for(
-  runner: Runner<Scenario>,
-  is_bad: pure fn(Runner<Scenario>) -> Bool,
-  limit: Int = 1_000,
-) -> Answer<Scenario, Text> {
-  runner.search(requests, awaits, blocks, advance, limit, is_bad, is_sequence)
-}
-
-fn search_with_all_owing(
-  runner: Runner<Scenario>,
-  is_bad: pure fn(Runner<Scenario>) -> Bool,
-) -> Answer<Scenario, Text> {
-  runner.search(requests, awaits, blocks, advance, 1_000, is_bad, _ => true)
-}
-
-// Each is a sequence of one event, which is its name in lower case.
-fn letters(names: [Str]) -> Runner<Scenario> {
-  runner_of(names.map(name => (name, Scenario.sequence([name.lower_ascii()]))))
-}
+import scenarios { BadLimit, BlockedRequest, Coverage, Runner }
 
 test "a runner with no scenarios is all clear, with one situation" {
-  expect search(runner_of([])) is :all_clear(1)
+  expect search(Runner.new()) is :all_clear(1)
 }
 
 test "a situation that several runs reach counts once" {
@@ -99,26 +21,26 @@ test "a limit below 1 is refused" {
 expect "{BadLimit { limit: 0 }}" == "a search's limit has to be at least 1, but was 0"
 
 test "of equally short runs, the one whose events are offered first is reported" {
-  expect search_for(letters(["A", "B", "C"]), now => now.names() == ["A"]) is :bad(run)
+  expect search(letters(["A", "B", "C"]), is_bad: now => now.names() == ["A"]) is :bad(run)
     and run.events == ["b", "c"]
     and run.positions == [1, 1]
     and run.situation.state("A") == :sequence(["a"])
-  expect search_for(letters(["C", "B", "A"]), now => now.names() == ["A"]) is :bad(run)
+  expect search(letters(["C", "B", "A"]), is_bad: now => now.names() == ["A"]) is :bad(run)
     and run.events == ["c", "b"]
 }
 
 test "the start can be bad" {
-  expect search_for(letters(["A", "B", "C"]), now => now.state("A") is not none, each(1, 1_000))
+  expect search(letters(["A", "B", "C"]), each(1, 1_000), is_bad: now => now.state("A") is not none)
       is :bad(run)
     and run.events.is_empty()
     and run.situation.names() == ["A", "B", "C"]
 }
 
 test "the last situation within the limit is looked at, and the next isn't" {
-  runner = runner_of([("counter", :counter(0))])
-  expect search_for(runner, now => now.state("counter") == :counter(999)) is :bad(run)
+  runner = runner_of<Scenario>([("counter", :counter(0))])
+  expect search(runner, is_bad: now => now.state("counter") == :counter(999)) is :bad(run)
     and run.events == List<Text>.filled(999, "tick")
-  expect search_for(runner, now => now.state("counter") == :counter(1_000))
+  expect search(runner, is_bad: now => now.state("counter") == :counter(1_000))
     is :gave_up(Coverage { situations: 1_000, run_length: 999 })
 }
 
@@ -129,20 +51,12 @@ test "a length of run is only covered once all its situations have been looked a
 }
 
 test "a search that has met more situations than its limit still looks at those within it" {
-  expect search_for(letters(["A", "B", "C"]), now => now.state("B") is none, 3) is :bad(run)
+  expect search(letters(["A", "B", "C"]), 3, is_bad: now => now.state("B") is none) is :bad(run)
     and run.events == ["b"]
 }
 
-fn bath(colds: Size) -> Runner<Scenario> {
-  runner_of([
-    ("hot tap", :sequence(["hot", "hot", "hot"])),
-    ("cold tap", :sequence(List<Text>.filled(colds, "cold"))),
-    ("alternate", :hold_back("hot")),
-  ])
-}
-
 test "the bath stalls with hot water still owed, and the runner is left as it was" {
-  runner = bath(colds: 2)
+  runner = new_bath(colds: 2)
   :stalled(jam) = search(runner) else panic("it didn't stall")
   expect jam.run.events == ["cold", "hot", "cold", "hot"] and jam.owing == ["hot tap"]
   expect jam.stall == :all_blocked([
@@ -156,14 +70,14 @@ test "the bath stalls with hot water still owed, and the runner is left as it wa
 }
 
 test "with enough cold water the bath is all clear, if the limit lets the search see that" {
-  expect search(bath(colds: 3), 7) is :all_clear(7)
-  expect search(bath(colds: 3), 6) is :gave_up(Coverage { situations: 6, run_length: 5 })
-  expect search(bath(colds: 3), 0) fails BadLimit { limit: 0 }
+  expect search(new_bath(colds: 3), 7) is :all_clear(7)
+  expect search(new_bath(colds: 3), 6) is :gave_up(Coverage { situations: 6, run_length: 5 })
+  expect search(new_bath(colds: 3), 0) fails BadLimit { limit: 0 }
 }
 
 test "a stall in the last situation within the limit is reported" {
-  expect search(bath(colds: 2), 5) is :stalled(_)
-  expect search(bath(colds: 2), 4) is :gave_up(Coverage { situations: 4, run_length: 3 })
+  expect search(new_bath(colds: 2), 5) is :stalled(_)
+  expect search(new_bath(colds: 2), 4) is :gave_up(Coverage { situations: 4, run_length: 3 })
 }
 
 fn recipe(name: Str, outer: Str, inner: Str) -> Scenario {
@@ -196,17 +110,16 @@ test "the search finds a deadlock that always picking the first event misses" {
   expect jam.run.events == ["syrup takes tank", "brine takes pump"]
   expect jam.owing == ["syrup", "brine"] and jam.stall == :all_blocked(crossed_requests)
 
-  while runner.step(requests, awaits, blocks, advance, scenarios.first) is :chose(_) {}
+  while step(edit runner) is :chose(_) {}
   expect runner.names() == ["tank lock", "pump lock"]
 }
 
 test "the caller can take steps from the situation that's reported" {
   :stalled(jam) = search(plant("pump", "tank")) else panic("it didn't stall")
   var runner = copy jam.run.situation
-  expect runner.step(requests, awaits, blocks, advance, scenarios.first) == :stalled(jam.stall)
+  expect step(edit runner) == :stalled(jam.stall)
   expect runner.leave("pump lock")
-  expect runner.step(requests, awaits, blocks, advance, scenarios.first) is :chose(choice)
-    and choice.event == "syrup takes pump"
+  expect step(edit runner) is :chose(choice) and choice.event == "syrup takes pump"
 }
 
 test "recipes that take their locks in the same order are all clear" {
@@ -219,14 +132,14 @@ fn door() -> Runner<Scenario> {
 
 test "a stall is only a problem if some scenario owes work" {
   expect search(door()) is :all_clear(2)
-  expect search_with_all_owing(door(), _ => false) is :stalled(jam)
+  expect search(door(), owes_work: _ => true) is :stalled(jam)
     and jam.run.events == ["ring"]
     and jam.owing == ["porter"]
     and jam.stall == :no_requests
 }
 
 test "a situation that's both bad and stalled is bad" {
-  expect search_with_all_owing(door(), now => now.state("bell") is none) is :bad(run)
+  expect search(door(), is_bad: now => now.state("bell") is none, owes_work: _ => true) is :bad(run)
     and run.events == ["ring"]
 }
 
@@ -244,7 +157,8 @@ test "a deadlock that a clock ticks through is starvation" {
 test "starvation isn't looked for until every situation has been seen" {
   expect search(with_clock(plant("pump", "tank")), 10)
     is :gave_up(Coverage { situations: 10, run_length: 3 })
-  expect search_for(with_clock(plant("pump", "tank")), now => now.state("syrup") is none) is :bad(_)
+  expect search(with_clock(plant("pump", "tank")), is_bad: now => now.state("syrup") is none)
+    is :bad(_)
 }
 
 test "a scenario that a selector could put off for ever isn't starved" {
@@ -252,7 +166,7 @@ test "a scenario that a selector could put off for ever isn't starved" {
 }
 
 test "a scenario that requests nothing can starve, and one that advances unchanged doesn't" {
-  expect search_with_all_owing(with_clock(door()), _ => false) is :starved(found)
+  expect search(with_clock(door()), owes_work: _ => true) is :starved(found)
     and found.run.events.is_empty()
     and found.starved == ["porter"]
     and found.blocked.is_empty()
@@ -260,7 +174,7 @@ test "a scenario that requests nothing can starve, and one that advances unchang
 
 test "a scenario that's only ever advanced by what it awaits isn't starved" {
   runner = with_clock(runner_of([("porter", :porter), ("guest", :sequence(["wait", "knock"]))]))
-  expect search_with_all_owing(runner, _ => false) is :all_clear(3)
+  expect search(runner, owes_work: _ => true) is :all_clear(3)
 }
 
 test "a jammed recipe that also awaits a clock's tick isn't reported" {
@@ -307,12 +221,12 @@ test "starved scenarios' events are listed in a stall's order, with requesters t
 }
 
 test "a problem prints its events one to a line, and then what's wrong" {
-  expect "{search_for(letters(["A", "B", "C"]), now => now.names() == ["A"])}" == """
+  expect "{search(letters(["A", "B", "C"]), is_bad: now => now.names() == ["A"])}" == """
     b
     c
     bad: this situation must never be reached
     """
-  expect "{search(bath(colds: 2))}" == """
+  expect "{search(new_bath(colds: 2))}" == """
     cold
     hot
     cold
@@ -330,60 +244,36 @@ test "a problem prints its events one to a line, and then what's wrong" {
 }
 
 test "a problem with no events or no requests prints no empty line" {
-  expect "{search_for(door(), _ => true)}" == "bad: this situation must never be reached"
-  expect "{search_with_all_owing(door(), _ => false)}"
+  expect "{search(door(), is_bad: _ => true)}" == "bad: this situation must never be reached"
+  expect "{search(door(), owes_work: _ => true)}"
     == "ring\nstalled: porter owes work\nthere are no requests"
-  expect "{search_with_all_owing(with_clock(door()), _ => false)}"
+  expect "{search(with_clock(door()), owes_work: _ => true)}"
     == "starved: porter owes work but can never advance"
 }
 
 test "the other answers print their numbers" {
-  expect "{search(bath(colds: 3))}" == "all clear: 7 situations"
-  expect "{search(runner_of([]))}" == "all clear: 1 situation"
-  expect "{search(bath(colds: 3), 6)}"
+  expect "{search(new_bath(colds: 3))}" == "all clear: 7 situations"
+  expect "{search(Runner.new())}" == "all clear: 1 situation"
+  expect "{search(new_bath(colds: 3), 6)}"
     == "gave up after 6 situations: no run of up to 5 events is bad or stalled, and starvation wasn't checked"
 }
 
-type Kitchen = recipe | heat_lock | ticks(Int)
-
-fn kitchen_requests(state: Kitchen) -> List<Text> {
-  match state {
-    :recipe => ["heat"]
-    :heat_lock => []
-    :ticks(_) => ["tick"]
-  }
-}
-
-// The recipe is starved from the start, beside a clock whose count goes on by `next_count`.
-fn search_locked_recipe(limit: Int, next_count: pure fn(Int) -> Int) -> Text {
-  var runner = Runner<Kitchen>.new()
-  runner.join("recipe", :recipe)
-  runner.join("lock", :heat_lock)
-  runner.join("clock", :ticks(0))
-  answer = runner.search(
-    kitchen_requests,
-    (_, _) => false,
-    (state, event) => state is :heat_lock and event == "heat",
-    (state, _) => if state is :ticks(count) { :ticks(next_count(count)) } else { none },
-    limit,
-    _ => false,
-    state => state is :recipe,
-  )
-
-  "{answer}"
+// The recipe is starved from the start, whatever the clock does.
+fn locked_recipe(clock: Scenario) -> Runner<Scenario> {
+  runner_of([("recipe", :sequence(["heat"])), ("lock", :ban("heat")), ("clock", clock)])
 }
 
 test "a search that gives up on an endless clock says that it didn't check for starvation" {
-  expect search_locked_recipe(1_000, count => count + 1)
+  expect "{search(locked_recipe(:counter(0)), 1_000)}"
     == "gave up after 1,000 situations: no run of up to 999 events is bad or stalled, and starvation wasn't checked"
-  expect search_locked_recipe(1, count => count + 1)
+  expect "{search(locked_recipe(:counter(0)), 1)}"
     == "gave up after 1 situation: no run of up to 0 events is bad or stalled, and starvation wasn't checked"
 }
 
 test "with a clock that wraps, starvation is reported once the limit takes in every situation" {
-  expect search_locked_recipe(2, count => (count + 1) % 3)
+  expect "{search(locked_recipe(:dial(0)), 2)}"
     == "gave up after 2 situations: no run of up to 1 event is bad or stalled, and starvation wasn't checked"
-  expect search_locked_recipe(3, count => (count + 1) % 3) == """
+  expect "{search(locked_recipe(:dial(0)), 3)}" == """
     starved: recipe owes work but can never advance
     heat is requested by recipe but blocked by lock
     """

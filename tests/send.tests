@@ -1,57 +1,6 @@
 // Sending an outside event, on small systems whose answers are known.
-import scenarios { Choice, NameTaken, Outcome, Runner, SendBlocked }
-
-type Scenario =
-  // Requests its events one after another, and then finishes.
-  | sequence(List<Text>)
-  // Blocks one of "hot" and "cold" until the other has happened, and then swaps them.
-  | hold_back(Text)
-  // Only awaits "knock", and finishes on it.
-  | porter
-
-fn requests(scenario: Scenario) -> List<Text> {
-  if scenario is :sequence(events) { events.first_items(1) } else { [] }
-}
-
-fn awaits(scenario: Scenario, event: Text) -> Bool {
-  scenario is :hold_back(_) or (scenario is :porter and event == "knock")
-}
-
-fn blocks(scenario: Scenario, event: Text) -> Bool { scenario == :hold_back(event) }
-
-fn advance(scenario: Scenario, event: Text) -> Scenario? {
-  match scenario {
-    :sequence(events) => if events.size > 1 { :sequence(events[1..]) } else { none }
-    :hold_back(_) => :hold_back(event)
-    :porter => none
-  }
-}
-
-fn runner_of<State: Owned + Copy>(cast: [(Str, State)]) -> Runner<State> {
-  var runner = Runner<State>.new()
-  for (name, scenario) in cast { runner.join(name, scenario) }
-  runner
-}
-
-fn a_and_b() -> Runner<Scenario> {
-  runner_of([("A", Scenario.sequence(["a"])), ("B", Scenario.sequence(["b"]))])
-}
-
-fn new_bath() -> Runner<Scenario> {
-  runner_of([
-    ("hot tap", Scenario.sequence(["hot", "hot", "hot"])),
-    ("cold tap", Scenario.sequence(["cold", "cold"])),
-    ("alternate", Scenario.hold_back("hot")),
-  ])
-}
-
-fn send(edit runner: Runner<Scenario>, sender: Str, event: Text) -> Choice<Text> {
-  runner.send(sender, event, requests, awaits, blocks, advance)
-}
-
-fn step(edit runner: Runner<Scenario>) -> Outcome<Text> {
-  runner.step(requests, awaits, blocks, advance, scenarios.first)
-}
+import scenarios { Choice, NameTaken, Runner, SendBlocked }
+import ./cast { Scenario, letters, new_bath, runner_of, send, step }
 
 fn expect_unchanged(runner: Runner<Scenario>, before: Runner<Scenario>) {
   expect runner.names() == before.names()
@@ -68,7 +17,7 @@ test "a sent event advances those that request it and those that await it" {
 }
 
 test "a sent event goes ahead of what's requested, and its sender's name is free again" {
-  var runner = a_and_b()
+  var runner = letters(["A", "B"])
   runner.join("porter", :porter)
   expect send(edit runner, "visitor", "knock")
     == Choice { event: "knock", advanced: ["porter", "visitor"], finished: ["porter", "visitor"] }
@@ -87,10 +36,10 @@ test "an event can be sent when no scenario is running" {
 }
 
 test "a sender can't have the name of a running scenario, even one that its event would finish" {
-  var runner = a_and_b()
+  var runner = letters(["A", "B"])
   name = each("A", "B")
   expect send(edit runner, name, "b") fails NameTaken { name }
-  expect_unchanged(runner, a_and_b())
+  expect_unchanged(runner, letters(["A", "B"]))
 }
 
 test "a blocked event is refused, even if its blockers await it, and isn't kept for later" {
