@@ -1,6 +1,7 @@
 // Two events can be equal, and still be told apart by `blocks`. They count as one event, which is
 // offered as the first of its requests that isn't blocked.
-import scenarios { BlockedRequest, Choice, Outcome, Request, Runner }
+import scenarios { Outcome, Runner }
+import ./orders { Order, Portion, soup }
 import ./cast { numbered }
 
 type Zero = wants(F64) | no_minus | saw(F64)
@@ -25,18 +26,9 @@ test "a block on -0.0 doesn't hold up 0.0, whichever is requested first" {
   }
 }
 
-// Two orders are equal if they're for the same dish, whatever their sizes.
-type Dish = soup | stew
-type Portion = small | medium | large
-type Order { dish: Dish, portion: Portion }
-
-Order is Equal {
-  fn equals(self, other: Self) -> Bool { @dish == other.dish }
-}
-
 data Diner { orders: List<Order> = [], forbids: List<Portion> = [] }
 
-fn forbids(diner: Diner, order: Order) -> Bool { diner.forbids.has(order.portion) }
+fn forbids(diner: Diner, order: Order) -> Bool { diner.forbids.has(order.portion()) }
 
 fn step(edit runner: Runner<Diner>) -> Outcome<Order> {
   runner.step(diner => diner.orders, (_, _) => false, forbids, (_, _) => none, scenarios.first)
@@ -47,13 +39,13 @@ test "each dish is offered as its first order that nobody forbids" (diners: List
 
   orders = diners.flat_map(diner => diner.orders)
   allowed = orders.filter(order => not diners.any(diner => forbids(diner, order)))
-  expected = Set.of(orders.map(order => order.dish))
+  expected = Set.of(orders.map(order => order.dish()))
     .keys()
-    .filter_map(dish => allowed.first_where(order => order.dish == dish))
+    .filter_map(dish => allowed.first_where(order => order.dish() == dish))
 
   offered = runner.permitted(diner => diner.orders, forbids)
-  expect offered.map(request => (request.event.dish, request.event.portion))
-    == expected.map(order => (order.dish, order.portion))
+  expect offered.map(request => (request.event.dish(), request.event.portion()))
+    == expected.map(order => (order.dish(), order.portion()))
   expect (step(edit runner) is :stalled(_)) == allowed.is_empty()
 }
 
@@ -61,26 +53,26 @@ test "equal requests that different scenarios block are only offered once one ge
   var runner = Runner<Diner>.new()
   runner.join("no large", Diner { forbids: [:large] })
   runner.join("no small", Diner { forbids: [:small] })
-  runner.join("ann", Diner { orders: [Order { dish: :soup, portion: :small }] })
-  runner.join("bo", Diner { orders: [Order { dish: :soup, portion: :large }] })
+  runner.join("ann", Diner { orders: [soup(:small)] })
+  runner.join("bo", Diner { orders: [soup(:large)] })
 
   // The stall shows the first of the requests, and names those that block either.
   expect step(edit runner) is :stalled(:all_blocked([blocked]))
-    and blocked.event.portion == :small
+    and blocked.event.portion() == :small
     and blocked.requesters == ["ann", "bo"]
     and blocked.blockers == ["no large", "no small"]
 
-  runner.join("cy", Diner { orders: [Order { dish: :soup, portion: :medium }] })
+  runner.join("cy", Diner { orders: [soup(:medium)] })
   expect step(edit runner) is :chose(choice)
-    and choice.event.portion == :medium
+    and choice.event.portion() == :medium
     and choice.advanced == ["ann", "bo", "cy"]
 }
 
 test "a stall names the same blockers, whichever of two equal requests comes first" {
   (a, b) = each((Portion.small, Portion.large), (Portion.large, Portion.small))
   var runner = Runner<Diner>.new()
-  runner.join("ann", Diner { orders: [Order { dish: :soup, portion: a }] })
-  runner.join("bo", Diner { orders: [Order { dish: :soup, portion: b }] })
+  runner.join("ann", Diner { orders: [soup(a)] })
+  runner.join("bo", Diner { orders: [soup(b)] })
   runner.join("no small", Diner { forbids: [:small] })
   runner.join("no medium", Diner { forbids: [:medium] })
   runner.join("no large", Diner { forbids: [:large] })
@@ -99,12 +91,12 @@ test "a stall names for each dish just those that forbid some order of it" (dine
     return
   }
 
-  expect blocked.map(request => request.event.dish)
-    == Set.of(orders.map(order => order.dish)).keys()
+  expect blocked.map(request => request.event.dish())
+    == Set.of(orders.map(order => order.dish())).keys()
   for request in blocked {
     var expected = List<Text>()
     for at, diner in everyone {
-      if orders.any(order => order.dish == request.event.dish and forbids(diner, order)) {
+      if orders.any(order => order.dish() == request.event.dish() and forbids(diner, order)) {
         expected.push("{at}")
       }
     }

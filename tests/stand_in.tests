@@ -1,6 +1,7 @@
 // The README's advice for having a search cover a send, by joining a scenario that stands in for
 // the sender.
 import scenarios { Answer, Runner }
+import ./orders { Portion, soup }
 
 type Scenario =
   // Awaits "knock", and counts the knocks up to two.
@@ -66,75 +67,63 @@ test "with a stand-in, a system that's only waiting for the send isn't reported"
   expect search_with_porter_owing(door) is :all_clear(3)
 }
 
-data Order { dish: Text, is_spicy: Bool }
+// The kitchen awaits every order of soup, and remembers whether it has had a large one, which is
+// bad.
+type Diner = kitchen(Bool) | orders(Portion)
 
-// These are equal if they're for the same dish.
-type OrderByDish { order: Order }
-
-OrderByDish is Equal {
-  fn equals(self, other: Self) -> Bool { @order.dish == other.order.dish }
-}
-
-const mild = Order { dish: "curry", is_spicy: false }
-const spicy = Order { dish: "curry", is_spicy: true }
-
-// The kitchen awaits every order, and remembers whether it has had a spicy one, which is bad.
-type Diner = kitchen(Bool) | orders(Order)
-
-fn diners_with_mild_order() -> Runner<Diner> {
+fn diners_with_small_order() -> Runner<Diner> {
   var diners = Runner<Diner>.new()
   diners.join("kitchen", :kitchen(false))
-  diners.join("a", :orders(mild))
+  diners.join("a", :orders(:small))
   diners
 }
 
-fn orders(diner: Diner) -> List<Order> {
-  if diner is :orders(order) { [order] } else { [] }
+fn portions(diner: Diner) -> List<Portion> {
+  if diner is :orders(portion) { [portion] } else { [] }
 }
 
-fn serve(diner: Diner, order: Order) -> Diner? {
-  if diner is :kitchen(had_spicy) { :kitchen(had_spicy or order.is_spicy) } else { none }
+fn serve(diner: Diner, portion: Portion) -> Diner? {
+  if diner is :kitchen(had_large) { :kitchen(had_large or portion == :large) } else { none }
 }
 
-fn has_had_spicy(diners: Runner<Diner>) -> Bool { diners.state("kitchen") == :kitchen(true) }
+fn has_had_large(diners: Runner<Diner>) -> Bool { diners.state("kitchen") == :kitchen(true) }
 
-fn search_with_spicy_guest<Event: Owned + Equal + Copy>(
-  event_of: pure fn(Order) -> Event,
-  order_of: pure fn(Event) -> Order,
+fn search_with_large_order<Event: Owned + Equal + Copy>(
+  event_of: pure fn(Portion) -> Event,
+  portion_of: pure fn(Event) -> Portion,
 ) -> Answer<Diner, Event> {
-  var diners = diners_with_mild_order()
-  diners.join("guest", :orders(spicy))
+  var diners = diners_with_small_order()
+  diners.join("guest", :orders(:large))
   diners.search(
-    diner => orders(diner).map(event_of),
+    diner => portions(diner).map(event_of),
     (diner, _) => diner is :kitchen(_),
     (_, _) => false,
-    (diner, event) => serve(diner, order_of(event)),
+    (diner, event) => serve(diner, portion_of(event)),
     1_000,
-    has_had_spicy,
+    has_had_large,
     _ => false,
   )
 }
 
-test "a spicy order that's sent is bad, though an equal mild one is requested" {
-  var diners = diners_with_mild_order()
+test "a large order that's sent is bad, though an equal small one is requested" {
+  var diners = diners_with_small_order()
   _ = diners.send(
     "guest",
-    OrderByDish { order: spicy },
-    diner => orders(diner).map(order => OrderByDish { order }),
+    soup(:large),
+    diner => portions(diner).map(soup),
     (diner, _) => diner is :kitchen(_),
     (_, _) => false,
-    (diner, event) => serve(diner, event.order),
+    (diner, order) => serve(diner, order.portion()),
   )
 
-  expect has_had_spicy(diners)
+  expect has_had_large(diners)
 }
 
-test "a stand-in misses that order if mild and spicy are equal" {
-  expect search_with_spicy_guest(order => OrderByDish { order }, event => event.order)
-    is :all_clear(2)
+test "a stand-in misses that order if small and large are equal" {
+  expect search_with_large_order(soup, order => order.portion()) is :all_clear(2)
 }
 
 test "a stand-in finds it if they aren't" {
-  expect search_with_spicy_guest(order => order, order => order) is :bad(run)
-    and run.events == [spicy]
+  expect search_with_large_order(portion => portion, portion => portion) is :bad(run)
+    and run.events == [:large]
 }
