@@ -1,7 +1,7 @@
-// Compares the search with a plain model of the ticket, on generated systems. The model only takes
-// ordinary steps, and orders its runs by sorting them.
+// Compares the search with a plain model of the README's rules, on generated systems. The model
+// only takes ordinary steps, and orders its runs by sorting them.
 import random
-import scenarios { Answer, BlockedRequest, Run, Runner }
+import scenarios { Answer, BlockedRequest, Run, Runner, SendBlocked }
 
 // A scenario's state is its position in a table of these, which may loop. Events are small numbers,
 // and `next` has the state after each one.
@@ -13,8 +13,34 @@ data Phase {
   owes_work: Bool,
 }
 
-// A situation is bad if its states, in order, are one of the lists in `bad`.
-data System { phases: List<Phase>, start: List<Int>, bad: List<List<Int>> }
+fn requests(phases: List<Phase>, state: Int) -> List<Int> { phases[state].requests }
+fn awaits(phases: List<Phase>, state: Int, event: Int) -> Bool { phases[state].awaits.has(event) }
+fn blocks(phases: List<Phase>, state: Int, event: Int) -> Bool { phases[state].blocks.has(event) }
+fn advance(phases: List<Phase>, state: Int, event: Int) -> Int? { phases[state].next[event] }
+
+// A situation is bad if its states, in order, are one of the lists in `bad`. The four functions
+// read `phases`, and are stored so that each call of the package can pass them by name.
+data System {
+  phases: List<Phase>,
+  start: List<Int>,
+  bad: List<List<Int>>,
+  requests: fn(Int) -> List<Int>,
+  awaits: fn(Int, Int) -> Bool,
+  blocks: fn(Int, Int) -> Bool,
+  advance: fn(Int, Int) -> Int?,
+}
+
+fn System.new(phases: List<Phase>, start: List<Int>, bad: List<List<Int>>) -> System {
+  System {
+    phases,
+    start,
+    bad,
+    requests: requests(phases, _),
+    awaits: awaits(phases, _, _),
+    blocks: blocks(phases, _, _),
+    advance: advance(phases, _, _),
+  }
+}
 
 type Situation = List<(Text, Int)>
 
@@ -36,10 +62,10 @@ fn System.is_bad(self, runner: Runner<Int>) -> Bool {
 
 fn System.search(self, limit: Int) -> Answer<Int, Int> {
   @runner().search(
-    state => @phases[state].requests,
-    (state, event) => @phases[state].awaits.has(event),
-    (state, event) => @phases[state].blocks.has(event),
-    (state, event) => @phases[state].next[event],
+    @requests,
+    @awaits,
+    @blocks,
+    @advance,
     limit,
     runner => @is_bad(runner),
     state => @phases[state].owes_work,
@@ -54,13 +80,7 @@ fn System.extensions(self, path: Path) -> List<Path> {
   var paths = List<Path>()
   loop {
     var end = copy path.end
-    outcome = end.step(
-      state => @phases[state].requests,
-      (state, event) => @phases[state].awaits.has(event),
-      (state, event) => @phases[state].blocks.has(event),
-      (state, event) => @phases[state].next[event],
-      _ => paths.size,
-    ) catch _ {
+    outcome = end.step(@requests, @awaits, @blocks, @advance, _ => paths.size) catch _ {
       return paths
     }
 
@@ -185,7 +205,7 @@ fn random_system(edit rng: random.Rng) -> System {
   }
 
   bad = List.filled_by(rng.below(4), _ => List.filled_by(1 + rng.below(3), _ => rng.below(states)))
-  System { phases, start, bad }
+  System.new(phases, start, bad)
 }
 
 test "a search agrees with the model, whatever its limit" (seed: Int) {
@@ -244,14 +264,7 @@ fn System.situations_with_sends(self, sent: Int) -> Set<Situation> {
     waiting.append(steps.map(step => step.end))
 
     var next = copy runner
-    _ = next.send(
-      "guest",
-      sent,
-      state => @phases[state].requests,
-      (state, event) => @phases[state].awaits.has(event),
-      (state, event) => @phases[state].blocks.has(event),
-      (state, event) => @phases[state].next[event],
-    ) catch scenarios.SendBlocked(_) {
+    _ = next.send("guest", sent, @requests, @awaits, @blocks, @advance) catch SendBlocked(_) {
       continue
     }
 
@@ -267,10 +280,10 @@ fn System.finds_with_stand_in(self, sent: Int, is_wanted: pure fn(Situation) -> 
   var runner = @runner()
   runner.join("guest", stand_in)
   answer = runner.search(
-    state => if state == stand_in { [sent] } else { @phases[state].requests },
-    (state, event) => state != stand_in and @phases[state].awaits.has(event),
-    (state, event) => state != stand_in and @phases[state].blocks.has(event),
-    (state, event) => if state == stand_in { state } else { @phases[state].next[event] },
+    state => if state == stand_in { [sent] } else { @requests(state) },
+    (state, event) => state != stand_in and @awaits(state, event),
+    (state, event) => state != stand_in and @blocks(state, event),
+    (state, event) => if state == stand_in { state } else { @advance(state, event) },
     limit: 100_000,
     is_bad: now => is_wanted(situation_of(now).filter(((name, _)) => name != "guest")),
     owes_work: _ => false,
