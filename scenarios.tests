@@ -20,7 +20,7 @@ test "leaving keeps the others in order, and frees the name" {
   expect runner.names() == ["b", "c", "a"] and runner.state("a") == 9
 }
 
-type Event = hot | cold | drain
+type Event = hot | cold | drain | ring
 
 // A scenario that says outright what it requests, awaits and blocks. It notes each event that
 // advances it, and finishes on the one that's called `until`.
@@ -107,6 +107,15 @@ test "a scenario that finishes is gone, and so are its blocks" {
     == :chose(Choice { event: :cold, advanced: ["cold first", "rinse"], finished: ["cold first"] })
   expect runner.names() == ["wash", "rinse"]
   expect step(edit runner, _ => 0) is :chose(choice) and choice.event == :hot
+}
+
+test "a name may be empty, or differ from another only in case" {
+  once = Stance { requests: [:ring], until: :ring }
+  var runner = runner_of([("a", once), ("A", once), ("", once)])
+  expect runner.leave("A")
+  expect step(edit runner, first)
+    == :chose(Choice { event: :ring, advanced: ["a", ""], finished: ["a", ""] })
+  expect step(edit runner, first) is :stalled(stall) and "{stall}" == "there are no requests"
 }
 
 test "a selector can't reach an event that it wasn't offered" {

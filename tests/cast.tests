@@ -22,6 +22,8 @@ pub type Scenario =
   | lock(Text, Bool)
   // Blocks its event for ever.
   | ban(Text)
+  // Requests its event, and blocks it too.
+  | torn(Text)
   // Only awaits "knock", and finishes on it.
   | porter
   // Requests "tick" for ever, and never changes.
@@ -34,6 +36,7 @@ pub type Scenario =
 pub fn requests(scenario: Scenario) -> List<Text> {
   match scenario {
     :sequence(events) => events.first_items(1)
+    :torn(event) => [event]
     :clock | :counter(_) | :dial(_) => ["tick"]
     :hold_back(_) | :lock(_, _) | :ban(_) | :porter => []
   }
@@ -50,7 +53,7 @@ pub fn awaits(scenario: Scenario, event: Text) -> Bool {
 
 pub fn blocks(scenario: Scenario, event: Text) -> Bool {
   match scenario {
-    :hold_back(held) | :ban(held) => event == held
+    :hold_back(held) | :ban(held) | :torn(held) => event == held
     :lock(item, is_held) => is_held and event.ends_with("takes {item}")
     else => false
   }
@@ -62,7 +65,7 @@ pub fn advance(scenario: Scenario, event: Text) -> Scenario? {
     :hold_back(_) => :hold_back(event)
     :lock(item, _) => :lock(item, event.contains("takes"))
     :porter => none
-    :ban(_) | :clock => scenario
+    :ban(_) | :torn(_) | :clock => scenario
     :counter(count) => :counter(count + 1)
     :dial(count) => :dial((count + 1) % 3)
   }

@@ -1,8 +1,8 @@
 // Two events can be equal, and still be told apart by `blocks`. They count as one event, which is
 // offered as the first of its requests that isn't blocked.
 import scenarios { Outcome, Runner }
-import ./orders { Order, Portion, soup }
-import ./cast { numbered }
+import ./orders { Order, Portion, soup, stew }
+import ./cast { numbered, runner_of }
 
 type Zero = wants(F64) | no_minus | saw(F64)
 
@@ -103,4 +103,63 @@ test "a stall names for each dish just those that forbid some order of it" (dine
 
     expect request.blockers == expected
   }
+}
+
+// A searched state can't hold an Order, which has its own `equals`.
+type Patron =
+  // Owes work, and finishes when it advances.
+  | wants_soup(Portion)
+  | bans(Portion)
+  // Requests a medium stew for ever, and never changes.
+  | regular
+
+fn requests(patron: Patron) -> List<Order> {
+  match patron {
+    :wants_soup(portion) => [soup(portion)]
+    :bans(_) => []
+    :regular => [stew(:medium)]
+  }
+}
+
+fn awaits(_patron: Patron, _order: Order) -> Bool { false }
+fn blocks(patron: Patron, order: Order) -> Bool { patron == :bans(order.portion()) }
+
+fn advance(patron: Patron, _order: Order) -> Patron? {
+  if patron is :wants_soup(_) { none } else { patron }
+}
+
+fn cafe_with_banned_soups() -> Runner<Patron> {
+  runner_of([
+    ("ann", :wants_soup(:small)),
+    ("bo", :wants_soup(:large)),
+    ("no small", :bans(:small)),
+    ("no large", :bans(:large)),
+    ("regular", :regular),
+  ])
+}
+
+test "starvation lists equal requests as one, with those that block either" {
+  answer = cafe_with_banned_soups().search(
+    requests,
+    awaits,
+    blocks,
+    advance,
+    1_000,
+    _ => false,
+    patron => patron is :wants_soup(_),
+  )
+  expect "{answer}" == """
+    starved: ann, bo owe work but can never advance
+    small soup is requested by ann, bo but blocked by no small, no large
+    """
+}
+
+test "a send is only refused by its own blockers, and answers equal requests that are blocked" {
+  var cafe = cafe_with_banned_soups()
+  expect cafe.send("guest", soup(:large), requests, awaits, blocks, advance) fails refusal
+    and "{refusal}" == "the event sent by guest is blocked by no large"
+
+  choice = cafe.send("guest", soup(:medium), requests, awaits, blocks, advance)
+  expect "{choice.event}" == "medium soup"
+  expect choice.advanced == ["ann", "bo", "guest"] and choice.finished == ["ann", "bo", "guest"]
 }

@@ -10,6 +10,11 @@ pub Order is Equal {
   fn equals(self, other: Self) -> Bool { @dish == other.dish }
 }
 
+pub Order is Shown {
+  fn text(self) -> Text { "{@portion} {@dish}" }
+}
+
 pub fn soup(portion: Portion) -> Order { Order { dish: :soup, portion } }
+pub fn stew(portion: Portion) -> Order { Order { dish: :stew, portion } }
 pub fn Order.dish(self) -> Dish { @dish }
 pub fn Order.portion(self) -> Portion { @portion }

@@ -1,9 +1,9 @@
 // The search, on small systems whose answers are known.
 import ./cast {
   Scenario, advance, awaits, blocks, is_sequence, letters, new_bath, requests, runner_of, search,
-  step,
+  send, step,
 }
-import scenarios { BadLimit, BlockedRequest, Coverage, Runner }
+import scenarios { BadLimit, BlockedRequest, Choice, Coverage, Runner }
 
 test "a runner with no scenarios is all clear, with one situation" {
   expect search(Runner.new()) is :all_clear(1)
@@ -27,6 +27,15 @@ test "of equally short runs, the one whose events are offered first is reported"
     and run.situation.state("A") == :sequence(["a"])
   expect search(letters(["C", "B", "A"]), is_bad: now => now.names() == ["A"]) is :bad(run)
     and run.events == ["c", "b"]
+}
+
+test "a scenario that leaves and joins again has its events tried last" {
+  var runner = letters(["A", "B", "C"])
+  expect runner.leave("A")
+  runner.join("A", :sequence(["a"]))
+  expect search(runner, is_bad: now => now.names().is_empty()) is :bad(run)
+    and run.events == ["b", "c", "a"]
+    and run.positions == [0, 0, 0]
 }
 
 test "the start can be bad" {
@@ -78,6 +87,29 @@ test "with enough cold water the bath is all clear, if the limit lets the search
 test "a stall in the last situation within the limit is reported" {
   expect search(new_bath(colds: 2), 5) is :stalled(_)
   expect search(new_bath(colds: 2), 4) is :gave_up(Coverage { situations: 4, run_length: 3 })
+}
+
+test "a search starts from where a send has left the runner" {
+  var bath = new_bath()
+  _ = send(edit bath, "guest", "cold")
+  expect "{search(bath)}" == """
+    hot
+    cold
+    hot
+    stalled: hot tap owes work
+    hot is requested by hot tap but blocked by alternate
+    """
+}
+
+test "a reported situation can be sent to and searched, without changing the runner" {
+  var bath = new_bath()
+  :stalled(jam) = search(bath) else panic("it didn't stall")
+  var stalled = copy jam.run.situation
+  expect send(edit stalled, "guest", "cold")
+    == Choice { event: "cold", advanced: ["alternate", "guest"], finished: ["guest"] }
+  expect "{search(stalled)}" == "all clear: 2 situations"
+  expect step(edit bath)
+    == :chose(Choice { event: "cold", advanced: ["cold tap", "alternate"], finished: [] })
 }
 
 fn recipe(name: Str, outer: Str, inner: Str) -> Scenario {
@@ -191,6 +223,38 @@ test "a jammed recipe that also awaits a clock's tick isn't reported" {
   )
 
   expect if awaits_tick { answer is :all_clear(1) } else { answer is :starved(_) }
+}
+
+test "a scenario that blocks its own request stalls alone, and starves beside a clock" {
+  runner = runner_of<Scenario>([("torn", :torn("hot"))])
+  expect "{search(runner, owes_work: scenario => scenario is :torn(_))}" == """
+    stalled: torn owes work
+    hot is requested by torn but blocked by torn
+    """
+  expect "{search(with_clock(runner), owes_work: scenario => scenario is :torn(_))}" == """
+    starved: torn owes work but can never advance
+    hot is requested by torn but blocked by torn
+    """
+}
+
+test "a scenario that can still advance once isn't starved until it has" {
+  var runner = runner_of<Scenario>([
+    ("syrup", :sequence(["stir", "heat"])),
+    ("brine", :sequence(["heat"])),
+    ("lock", :ban("heat")),
+    ("clock", :clock),
+  ])
+
+  expect "{search(runner)}" == """
+    starved: brine owes work but can never advance
+    heat is requested by brine but blocked by lock
+    """
+  expect runner.leave("brine")
+  expect "{search(runner)}" == """
+    stir
+    starved: syrup owes work but can never advance
+    heat is requested by syrup but blocked by lock
+    """
 }
 
 data Wish { event: Text, owes_work: Bool }
