@@ -4,7 +4,7 @@
 pub module
 
 // The calls, and what they return.
-part search
+part selectors, stall, send, search
 
 // The terms that the public claims use.
 part step_terms, search_terms
@@ -364,104 +364,6 @@ pub fn Runner.step<State: Owned, Event: Owned + Equal + Copy, E>(
   :chose(@deliver(chosen, awaits, advance))
 }
 
-// A send was refused. The blockers are the scenarios that block the very value that was sent, in
-// the order that they joined.
-pub data SendBlocked { sender: Text, blockers: List<Text> }
-
-SendBlocked is Shown {
-  fn text(self) -> Text {
-    "the event sent by {@sender} is blocked by {@blockers.join(", ")}"
-  }
-}
-
-// Makes an outside event happen now, ahead of anything that's requested, unless a scenario blocks
-// it. The sender counts as a scenario that joins last, requests the event once and finishes on it,
-// so its name mustn't be in use. If the send fails, nothing changes.
-pub fn Runner.send<State: Owned, Event: Owned + Equal + Copy>(
-  edit self,
-  sender: Str,
-  event: Event,
-  requests: pure fn(State) -> List<Event>,
-  awaits: pure fn(State, Event) -> Bool,
-  blocks: pure fn(State, Event) -> Bool,
-  advance: pure fn(State, Event) -> State?,
-) -> Choice<Event> fails NameTaken | SendBlocked {
-  spec is_taken = (old self).state(sender) is not none
-
-  // It's refused exactly when the name is in use or the event is blocked, and then changes nothing.
-  claim (fails NameTaken) == is_taken
-  claim fails == (is_taken or (old self).is_blocked(event, blocks))
-  claim if fails { identical(self, old self) }
-
-  claim if succeeds { identical(result.event, event) }
-
-  // Exactly those that request or await it advance, and the result says which.
-  claim if succeeds {
-    every name: Text {
-      if (old self).state(name) is some(state)
-          and (requests(state).has(event) or awaits(state, event)) {
-        result.advanced.has(name)
-          and if advance(state, event) returns next { identical(@state(name), next) }
-      } else {
-        identical(@state(name), (old self).state(name))
-          and result.advanced.has(name) == (name == sender)
-      }
-    }
-  }
-
-  claim if succeeds {
-    every name: Text {
-      result.finished.has(name)
-        == (name == sender or ((old self).state(name) is not none and @state(name) is none))
-    }
-  }
-
-  claim if succeeds {
-    (old self).is_in_order_before(result.advanced, sender)
-      and (old self).is_in_order_before(result.finished, sender)
-  }
-
-  // Those that remain keep their order.
-  claim if succeeds {
-    @names() == (old self).names().filter(name => not result.finished.has(name))
-  }
-
-  if @states.has(sender) { fail NameTaken { name: sender } }
-
-  // Only this value would happen, so a block on an equal request doesn't count against it.
-  blockers = @blockers(event, [], blocks)
-  if not blockers.is_empty() { fail SendBlocked { sender, blockers } }
-
-  var choice =
-    @deliver(Request { event, requesters: @requesters(event, requests) }, awaits, advance)
-  spec finished = choice.finished
-  choice.advanced.push(sender)
-  choice.finished.push(sender)
-
-  // The sender was never among the names, so listing it as finished removes nobody.
-  proof filter_same(
-    (old self).names(),
-    name => not finished.has(name),
-    name => not choice.finished.has(name),
-  )
-  choice
-}
-
-fn Runner.requesters<State: Owned, Event: Owned + Equal>(
-  self,
-  event: Event,
-  requests: pure fn(State) -> List<Event>,
-) -> List<Text> {
-  claim every name: Text { result.has(name) == @is_requester(name, event, requests) }
-
-  var names = List<Text>()
-  for name, state in @states {
-    if requests(state).has(event) { names.push(name) }
-  }
-
-  names
-}
-
 fn Runner.deliver<State: Owned, Event: Owned + Equal + Copy>(
   edit self,
   chosen: Request<Event>,
@@ -541,123 +443,4 @@ fn Runner.remove_all(edit self, gone: Set<Text>) {
   }
 
   if not gone.is_empty() { @states.retain((name, _) => not gone.has(name)) }
-}
-
-// Why nothing could be chosen. The requests are ordered as `permitted` would order them.
-pub type Stall<Event: Owned> = no_requests | all_blocked(List<BlockedRequest<Event>>)
-
-// The blockers are the scenarios that block any of the requests that are equal to `event`. The
-// names are in the order that their scenarios joined.
-pub data BlockedRequest<Event: Owned> { event: Event, requesters: List<Text>, blockers: List<Text> }
-
-Stall<Event: Owned + Shown> is Shown {
-  fn text(self) -> Text {
-    match self {
-      :no_requests => "there are no requests"
-      :all_blocked(blocked) => blocked.map(request => "{request}").join("\n")
-    }
-  }
-}
-
-BlockedRequest<Event: Owned + Shown> is Shown {
-  fn text(self) -> Text {
-    "{@event} is requested by {@requesters.join(", ")} but blocked by {@blockers.join(", ")}"
-  }
-}
-
-// Only a stall pays for listing every blocker, which may take testing each request against each
-// scenario. `permitted` stops at an event's first.
-fn Runner.explain<State: Owned, Event: Owned + Equal + Copy>(
-  self,
-  requests: pure fn(State) -> List<Event>,
-  blocks: pure fn(State, Event) -> Bool,
-) -> Stall<Event> {
-  claim @is_explained_by(result, requests, blocks)
-
-  // In a stall every request is blocked, so there's no need to search for a first blocker again.
-  candidates = @candidates(requests, (_, _) => true)
-  if candidates.is_empty() { return :no_requests }
-
-  requested = @all_requests(requests)
-  :all_blocked(candidates.map(candidate => BlockedRequest {
-    event: candidate.request.event,
-    requesters: candidate.request.requesters,
-    blockers: @blockers(candidate.request.event, requested, blocks),
-  }))
-}
-
-fn Runner.all_requests<State: Owned, Event: Owned>(
-  self,
-  requests: pure fn(State) -> List<Event>,
-) -> List<Event> {
-  claim every event in result { @is_requested(event, requests) }
-  claim every _, state in @states {
-    every wanted in requests(state) {
-      any event in result { identical(event, wanted) }
-    }
-  }
-
-  var requested = List<Event>()
-  for _, state in @states { requested.append(requests(state)) }
-  requested
-}
-
-// Returns the scenarios that block the event, or one of those in `requested` that's equal to it.
-fn Runner.blockers<State: Owned, Event: Owned + Equal + Copy>(
-  self,
-  event: Event,
-  requested: [Event],
-  blocks: pure fn(State, Event) -> Bool,
-) -> List<Text> {
-  claim @is_in_order(result)
-  claim every name: Text {
-    result.has(name)
-      == (@state(name) is some(state)
-        and (blocks(state, event)
-          or any other in requested { other == event and blocks(state, other) }))
-  }
-
-  // None of these can be skipped as a repeat, since `blocks` may tell apart what `==` can't. A NaN
-  // has none, which is why the event itself is tested too.
-  versions = requested.filter(other => other == event)
-  var names = List<Text>()
-  for name, state in @states {
-    if blocks(state, event) or versions.any(version => blocks(state, version)) { names.push(name) }
-  }
-
-  names
-}
-
-// A selector that picks the first permitted request of the earliest scenario that has one.
-pub fn first<Event: Owned>(offered: [Request<Event>]) -> Int {
-  require not offered.is_empty()
-
-  claim result == 0
-
-  0
-}
-
-// A selector that picks the request with the highest priority, and the first of them in a tie.
-pub fn by_priority<Event: Owned>(
-  offered: [Request<Event>],
-  priority: pure fn(Request<Event>) -> Int,
-) -> Int {
-  require not offered.is_empty()
-
-  claim 0 <= result < offered.size
-  claim every request in offered { priority(request) <= priority(offered[result]) }
-  claim every request in offered[..result] { priority(request) < priority(offered[result]) }
-
-  offered.find_max_by(priority) else panic("a list that isn't empty has a highest item")
-}
-
-// A selector that picks by a number that the caller supplies, which may be any Int or u64. A random
-// one from a wide range gives each event the same chance, however many scenarios request it.
-pub fn by_number<Event: Owned>(offered: [Request<Event>], number: i128) -> Int {
-  require not offered.is_empty()
-
-  claim 0 <= result < offered.size
-  claim result == number.floor_mod(offered.size)
-
-  Int(number.floor_mod(offered.size))
 }
