@@ -4,7 +4,10 @@
 pub module
 
 // The calls, and what they return.
-part selectors, stall, send, search
+part selectors, stall, send, search, answers
+
+// What a search keeps, and how it finds starvation there.
+part atlas, starvation
 
 // The terms that the public claims use.
 part step_terms, search_terms
