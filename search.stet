@@ -148,28 +148,29 @@ fn Runner.owing(self, owes_work: pure fn(State) -> Bool) -> List<Text> {
   names
 }
 
-// Returns what a stall would say about the events that any of these scenarios request.
+// Returns the events that these starved scenarios request, as a stall would list them. Each is
+// blocked, or a step could advance its requesters.
 fn Runner.requests_of<State: Owned, Event: Owned + Equal + Copy>(
   self,
-  names: [Text],
+  starved: [Text],
   requests: pure fn(State) -> List<Event>,
   blocks: pure fn(State, Event) -> Bool,
 ) -> List<BlockedRequest<Event>> {
-  claim @has_requests_of(result, names, requests, blocks)
+  claim @has_requests_of(result, starved, requests, blocks)
 
-  :all_blocked(listed) = @explain(requests, blocks) else return []
-  wanted = Set.of(names)
-  kept = listed.filter(request => request.requesters.any(name => wanted.has(name)))
-  prove every name in names {
+  grouped = @grouped_requests(requests)
+  prove every name in starved {
     if @state(name) is some(state) {
       every event in requests(state) {
         is_like_nan(event)
-          or any request in listed { request.event == event and request.requesters.has(name) }
+          or any request in grouped { request.event == event and request.requesters.has(name) }
       }
     }
   }
 
-  kept
+  names = Set.of(starved)
+  blocked = grouped.into_filtered(request => request.requesters.any(name => names.has(name)))
+  @with_blockers(blocked, requests, blocks)
 }
 
 // What a step would do, and the situation that it would leave.

@@ -66,7 +66,7 @@ pub fn Runner.send<State: Owned, Event: Owned + Equal + Copy>(
   if @states.has(sender) { fail NameTaken { name: sender } }
 
   // Only this value would happen, so a block on an equal request doesn't count against it.
-  blockers = @blockers(event, [], blocks)
+  blockers = @blockers(event, blocks)
   if not blockers.is_empty() { fail SendBlocked { sender, blockers } }
 
   var choice =
@@ -84,6 +84,26 @@ pub fn Runner.send<State: Owned, Event: Owned + Equal + Copy>(
   choice
 }
 
+// Returns the scenarios that block this very value.
+fn Runner.blockers<State: Owned, Event>(
+  self,
+  event: Event,
+  blocks: pure fn(State, Event) -> Bool,
+) -> List<Text> {
+  claim @is_in_order(result)
+  claim every name: Text {
+    result.has(name) == (@state(name) is some(state) and blocks(state, event))
+  }
+
+  var names = List<Text>()
+  for name, state in @states {
+    if blocks(state, event) { names.push(name) }
+  }
+
+  names
+}
+
+// Returns the scenarios that request an equal event.
 fn Runner.requesters<State: Owned, Event: Owned + Equal>(
   self,
   event: Event,

@@ -23,8 +23,7 @@ BlockedRequest<Event: Owned + Shown> is Shown {
   }
 }
 
-// Only a stall pays for listing every blocker, which may take testing each request against each
-// scenario. `permitted` stops at an event's first.
+// Explains the stall in a situation where nothing is permitted.
 fn Runner.explain<State: Owned, Event: Owned + Equal + Copy>(
   self,
   requests: pure fn(State) -> List<Event>,
@@ -32,18 +31,76 @@ fn Runner.explain<State: Owned, Event: Owned + Equal + Copy>(
 ) -> Stall<Event> {
   claim @is_explained_by(result, requests, blocks)
 
-  // In a stall every request is blocked, so there's no need to search for a first blocker again.
-  candidates = @candidates(requests, (_, _) => true)
-  if candidates.is_empty() { return :no_requests }
-
-  requested = @all_requests(requests)
-  :all_blocked(candidates.map(candidate => BlockedRequest {
-    event: candidate.request.event,
-    requesters: candidate.request.requesters,
-    blockers: @blockers(candidate.request.event, requested, blocks),
-  }))
+  grouped = @grouped_requests(requests)
+  if grouped.is_empty() { return :no_requests }
+  :all_blocked(@with_blockers(grouped, requests, blocks))
 }
 
+// Returns each requested event with its requesters, whether or not it's blocked. Of equal requests,
+// the first stands for them all.
+fn Runner.grouped_requests<State: Owned, Event: Owned + Equal + Copy>(
+  self,
+  requests: pure fn(State) -> List<Event>,
+) -> List<Request<Event>> {
+  claim every request in result { @has_requesters(request.event, request.requesters, requests) }
+  claim every _, state in @states {
+    every event in requests(state) {
+      any request in result { stands_for(request.event, event) }
+    }
+  }
+
+  claim every i in 0..result.size {
+    every j in 0..i { @precedes(result[j].event, result[i].event, requests) }
+  }
+
+  // Blocks don't matter here. If every scenario is taken to block every event, the search for a
+  // blocker ends at the first scenario, and no request replaces an equal one.
+  candidates = @candidates(requests, (_, _) => true)
+  var grouped = List<Request<Event>>()
+  spec all = candidates
+  for at, candidate in take candidates {
+    invariant grouped.size == at
+      and every i, done in all[..at] { identical(grouped[i], done.request) }
+
+    grouped.push(candidate.request)
+  }
+
+  grouped
+}
+
+// Names all the blockers of each of these blocked requests. That may take testing each request
+// against each scenario, so `permitted` doesn't do it, and stops at an event's first blocker.
+fn Runner.with_blockers<State: Owned, Event: Owned + Equal + Copy>(
+  self,
+  take blocked: List<Request<Event>>,
+  requests: pure fn(State) -> List<Event>,
+  blocks: pure fn(State, Event) -> Bool,
+) -> List<BlockedRequest<Event>> {
+  claim result.size == (old blocked).size and every i, request in old blocked {
+    identical(result[i].event, request.event) and result[i].requesters == request.requesters
+  }
+
+  claim every request in result {
+    if @is_requested(request.event, requests) {
+      @has_blockers(request.event, request.blockers, requests, blocks)
+    }
+  }
+
+  requested = @all_requests(requests)
+  var listed = List<BlockedRequest<Event>>()
+  for at, request in take blocked {
+    invariant listed.size == at and every i, done in (old blocked)[..at] {
+      identical(listed[i].event, done.event) and listed[i].requesters == done.requesters
+    }
+
+    blockers = @blockers_of_equals(request.event, requested, blocks)
+    listed.push(BlockedRequest { event: request.event, requesters: request.requesters, blockers })
+  }
+
+  listed
+}
+
+// Returns every request of every scenario, including repeats.
 fn Runner.all_requests<State: Owned, Event: Owned>(
   self,
   requests: pure fn(State) -> List<Event>,
@@ -61,7 +118,7 @@ fn Runner.all_requests<State: Owned, Event: Owned>(
 }
 
 // Returns the scenarios that block the event, or one of those in `requested` that's equal to it.
-fn Runner.blockers<State: Owned, Event: Owned + Equal + Copy>(
+fn Runner.blockers_of_equals<State: Owned, Event: Owned + Equal + Copy>(
   self,
   event: Event,
   requested: [Event],
