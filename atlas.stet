@@ -15,14 +15,15 @@ type Atlas<State: Owned + Key, Event: Owned> {
   arrivals: List<Arrival<Event>?>,
   // For each situation, those from which one step leads to it.
   sources: List<List<Int>>,
-  advances: Advances,
+  // For each scenario, the situations in which one step can advance it.
+  advances: SituationsByScenario,
   // Each move that was added, which only the proofs keep.
   edges: ProofOnly<List<Edge<Event>>>,
 }
   where arrivals.size == situations.size
     and sources.size == situations.size
     and sources.all(listed => listed.all(at => 0 <= at < sources.size))
-    and advances.situations.all(listed => listed.all(at => 0 <= at < sources.size))
+    and advances.numbers.all(listed => listed.all(at => 0 <= at < sources.size))
     and every at in 0..arrivals.size {
       if arrivals[at] is some(arrival) { 0 <= arrival.source < at } else { at == 0 }
     }
@@ -40,7 +41,7 @@ type Atlas<State: Owned + Key, Event: Owned> {
   claim every edge in @edges {
     0 <= edge.target < @sources.size
       and @sources[edge.target].has(edge.source)
-      and every name in edge.advanced { @advances.has(name, edge.source) }
+      and every name in edge.advanced { @advances.lists(name, edge.source) }
   }
   claim every target, listed in @sources {
     every source in listed {
@@ -48,7 +49,7 @@ type Atlas<State: Owned + Key, Event: Owned> {
     }
   }
   claim every name: Text, source: Int {
-    if @advances.has(name, source) {
+    if @advances.lists(name, source) {
       any edge in @edges { edge.source == source and edge.advanced.has(name) }
     }
   }
@@ -63,7 +64,7 @@ fn Atlas.new<State: Owned + Key + Copy, Event: Owned>(start: Runner<State>) -> A
 
   var situations = Map<List<MapEntry<Text, State>>, ()>()
   situations[start.states.entry_list()] = ()
-  advances = Advances { names: Map(), situations: [] }
+  advances = SituationsByScenario { names: Map(), numbers: [] }
   Atlas { situations, arrivals: [none], sources: [[]], advances, edges: proof_only([]) }
 }
 
@@ -77,7 +78,8 @@ fn Atlas.situation<State: Owned + Key + Copy, Event: Owned>(self, at: Int) -> Ru
   Runner { states: Map.of(@situations.key_at(at), entry => (entry.key, entry.value)) }
 }
 
-// Records the move that's offered at `position` in the situation numbered `source`.
+// Records the move that's offered at `position` in the situation numbered `source`. The situations'
+// moves are added in the order of their numbers.
 fn Atlas.add<State: Owned + Key + Copy, Event: Owned + Copy>(
   edit self,
   source: Int,
@@ -85,6 +87,7 @@ fn Atlas.add<State: Owned + Key + Copy, Event: Owned + Copy>(
   move: Move<State, Event>,
 ) {
   require 0 <= source < @size()
+  proved require every edge in @edges { edge.source <= source }
 
   claim @size() >= (old self).size()
   claim every at in 0..(old self).size() { identical(@entries(at), (old self).entries(at)) }
@@ -106,34 +109,45 @@ fn Atlas.add<State: Owned + Key + Copy, Event: Owned + Copy>(
   @edges = proof_only(
     @edges + [Edge { source, event: move.choice.event, advanced: move.choice.advanced, target }]
   )
-  @advances.add(move.choice.advanced, source, @sources.size)
+  @advances.add(move.choice.advanced, source)
 }
 
-// For each scenario, the situations in which some step advances it. Its list is at the same
-// position as its name.
-type Advances { names: Map<Text, ()>, situations: List<List<Int>> }
-  where situations.size == names.size
+// For each scenario, the numbers of some situations, from lowest to highest.
+//
+// This would be a Map of Sets, but an importer's release has to see from the Atlas's `where` that
+// each number is in range, and a `where` can only follow the items of Lists. So a scenario's list
+// is at the same position in `numbers` as its name is in `names`.
+type SituationsByScenario { names: Map<Text, ()>, numbers: List<List<Int>> }
+  where numbers.size == names.size
+  claim every listed in @numbers { is_rising(listed) }
 
-// Lists situation `at`, which is one of `count`, under each of these scenarios.
-fn Advances.add(edit self, advanced: [Text], at: Int, count: Int) {
-  require 0 <= at < count, @situations.all(listed => listed.all(other => 0 <= other < count))
+fn SituationsByScenario.has(self, name: Str, at: Int) -> Bool {
+  claim result == @lists(name, at)
 
-  claim @situations.all(listed => listed.all(other => 0 <= other < count))
+  listed = @numbers[@names.position(name) else return false]
+  listed.get(listed.partition_point(other => other < at)) == at
+}
+
+// Lists situation `at` under each of these scenarios. This is inline so that a release can see that
+// it keeps the Atlas's `where`.
+inline fn SituationsByScenario.add(edit self, scenarios: [Text], at: Int) {
+  proved require every name: Text, other: Int { not @lists(name, other) or other <= at }
+
   claim every name: Text, other: Int {
-    @has(name, other) == ((old self).has(name, other) or (advanced.has(name) and other == at))
+    @lists(name, other) == ((old self).lists(name, other) or (scenarios.has(name) and other == at))
   }
 
-  for done, each_name in advanced {
+  for done, each_name in scenarios {
     invariant every name: Text, other: Int {
-      @has(name, other)
-        == ((old self).has(name, other) or (advanced[..done].has(name) and other == at))
+      @lists(name, other)
+        == ((old self).lists(name, other) or (scenarios[..done].has(name) and other == at))
     }
 
     position = @names.position_or_insert(each_name, ())
-    if @names.size > @situations.size { @situations.push([]) }
+    if @names.size > @numbers.size { @numbers.push([]) }
 
-    // A situation's moves are added together, so if it's already listed, it's the last.
-    if @situations[position].last() != at { @situations[position].push(at) }
+    // No number is higher than this one, so if it's already listed, it's the last.
+    if @numbers[position].last() != at { @numbers[position].push(at) }
   }
 }
 

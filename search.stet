@@ -66,6 +66,7 @@ pub fn Runner.search<State: Owned + Key + Copy, Event: Owned + Equal + Copy>(
       is_safe(atlas.entries(done), requests, blocks, is_bad, owes_work)
     }
 
+    invariant every edge in atlas.edges { edge.source <= at }
     invariant if is_plain<Event>() { atlas.has_real_edges(requests, awaits, blocks, advance) }
     invariant if is_plain<Event>() and atlas.size() <= limit {
       atlas.is_explored(at, requests, blocks)
@@ -103,6 +104,7 @@ pub fn Runner.search<State: Owned + Key + Copy, Event: Owned + Equal + Copy>(
         is_safe(atlas.entries(done), requests, blocks, is_bad, owes_work)
       }
 
+      invariant every edge in atlas.edges { edge.source <= at }
       invariant if is_plain<Event>() { atlas.has_real_edges(requests, awaits, blocks, advance) }
       invariant if is_plain<Event>() and atlas.size() <= limit {
         atlas.is_explored(at, requests, blocks)

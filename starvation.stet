@@ -11,9 +11,13 @@ fn Atlas.first_starved<State: Owned + Key + Copy, Event: Owned>(
   claim if result is some((at, _)) { 0 <= at < @size() }
 
   claim if result is some((at, names)) {
-    names.size > 0
-      and @situation(at).is_in_order(names)
-      and every name: Text { names.has(name) == @starves(at, name, owes_work) }
+    names.size > 0 and every name: Text { names.has(name) == @starves(at, name, owes_work) }
+  }
+
+  claim if result is some((at, names)) {
+    every runner: Runner<State> {
+      if identical(runner.entries(), @entries(at)) { runner.is_in_order(names) }
+    }
   }
 
   claim if result is none {
@@ -22,31 +26,15 @@ fn Atlas.first_starved<State: Owned + Key + Copy, Event: Owned>(
     }
   }
 
-  var can_advance = Map<Text, Set<Int>>()
-  for name, _ in @advances.names {
-    invariant every other, _ in @advances.names { _rest.has(other) or can_advance.has(other) }
-    invariant every other, found in can_advance {
-      every at in 0..@size() {
-        found.has(at) == any steps: Int { @reaches(at, other, steps) }
-      }
-    }
-
-    can_advance[name] = @can_advance(name)
-  }
-
-  prove every name: Text, at: Int {
-    if 0 <= at < @size() {
-      is_listed(can_advance, name, at) == any steps: Int { @reaches(at, name, steps) }
-    }
-  }
-
+  can_advance = @eventual_advances()
   for at in 0..@size() {
     invariant every earlier in 0..at {
       every name: Text { not @starves(earlier, name, owes_work) }
     }
 
-    owing = @situation(at).owing(owes_work)
-    starved = owing.filter(name => not is_listed(can_advance, name, at))
+    starved = @situations.key_at(at)
+      .filter(entry => owes_work(entry.value) and not can_advance.has(entry.key, at))
+      .map(entry => entry.key)
     prove every name: Text { starved.has(name) == @starves(at, name, owes_work) }
     if not starved.is_empty() { return (at, starved) }
   }
@@ -54,27 +42,40 @@ fn Atlas.first_starved<State: Owned + Key + Copy, Event: Owned>(
   none
 }
 
-fn is_listed(situations: Map<Text, Set<Int>>, name: Str, at: Int) -> Bool {
-  situations.get(name) is some(listed) and listed.has(at)
+// Returns, for each scenario, the situations from which some run advances it.
+fn Atlas.eventual_advances(self) -> SituationsByScenario {
+  claim every name: Text, at: Int {
+    result.lists(name, at) == any steps: Int { @reaches(at, name, steps) }
+  }
+
+  numbers = List.filled_by(@advances.names.size, position => @leading_to_advance(position))
+  SituationsByScenario { names: @advances.names, numbers }
 }
 
-// Returns the situations from which some run advances the scenario, by working backward from those
-// in which one step does.
-fn Atlas.can_advance(self, name: Str) -> Set<Int> {
-  claim every at in 0..@size() {
+// Returns the situations from which some run advances the scenario that's at this position in
+// `advances`, by working backward from those in which one step does.
+fn Atlas.leading_to_advance(self, position: Int) -> List<Int> {
+  require 0 <= position < @advances.names.size
+
+  spec name = @advances.names.key_at(position)
+
+  claim is_rising(result)
+  claim every at: Int {
     result.has(at) == any steps: Int { @reaches(at, name, steps) }
   }
 
-  position = @advances.names.position(name) else return Set()
+  // A Set keeps its order, so `found` could be the queue too. But an importer's release can only
+  // see that a number is in range if it comes from a List.
   var found = Set<Int>(), queue = List<Int>()
-  enqueue(edit found, edit queue, @advances.situations[position], @size())
+  enqueue(edit found, edit queue, @advances.numbers[position])
 
-  // No situation is queued twice, so this reaches the end of the queue.
+  // No situation is queued twice, so this reaches the end of the queue. Unlike a `while`, it can be
+  // seen to end without any claim, which a release under `must terminate` needs.
   for done in 0..@size() {
     invariant queue.all(at => 0 <= at < @size())
     invariant queue == found.keys() and done <= queue.size
     invariant every at in found { @reaches(at, name, done + 1) }
-    invariant every at in @advances.situations[position] { found.has(at) }
+    invariant every at in @advances.numbers[position] { found.has(at) }
     invariant every i in 0..done {
       every source in @sources[queue[i]] { found.has(source) }
     }
@@ -86,7 +87,7 @@ fn Atlas.can_advance(self, name: Str) -> Set<Int> {
 
     prove @reaches(target, name, done + 1)
     prove every source in @sources[target] { @reaches(source, name, done + 2) }
-    enqueue(edit found, edit queue, @sources[target], @size())
+    enqueue(edit found, edit queue, @sources[target])
   }
 
   proof pigeonhole_in_range(found.keys(), at => at, 0, @size())
@@ -96,14 +97,13 @@ fn Atlas.can_advance(self, name: Str) -> Set<Int> {
     @reaches_only_from(found, at, name, steps)
   }
 
-  found
+  queue.sort_by_int(at => at)
+  queue
 }
 
-// Adds to the queue those of these situations, out of `count`, that haven't been found before.
-fn enqueue(edit found: Set<Int>, edit queue: List<Int>, situations: [Int], count: Int) {
-  require queue.all(at => 0 <= at < count), situations.all(at => 0 <= at < count)
-
-  claim queue.all(at => 0 <= at < count)
+// Adds to the queue those of these situations that haven't been found before. This is inline so
+// that a release can see that the queue's numbers stay in range.
+inline fn enqueue(edit found: Set<Int>, edit queue: List<Int>, situations: [Int]) {
   claim if (old queue) == (old found).keys() { queue == found.keys() }
   claim queue.size >= (old queue).size and every i, at in old queue { queue[i] == at }
   claim every at: Int { found.has(at) == ((old found).has(at) or situations.has(at)) }

@@ -11,8 +11,15 @@ spec fn Atlas.entries<State: Owned + Key + Copy, Event: Owned>(
   if 0 <= at < @situations.size { @situations.key_at(at) } else { [] }
 }
 
-spec fn Advances.has(self, name: Str, at: Int) -> Bool {
-  @names.position(name) is some(position) and @situations[position].has(at)
+// Whether the situation is in the scenario's list.
+spec fn SituationsByScenario.lists(self, name: Str, at: Int) -> Bool {
+  @names.position(name) is some(position) and @numbers[position].has(at)
+}
+
+spec fn is_rising(numbers: [Int]) -> Bool {
+  every i in 0..numbers.size {
+    every j in 0..i { numbers[j] < numbers[i] }
+  }
 }
 
 // Whether each edge is what a step could do.
