@@ -13,7 +13,7 @@ part atlas, starvation
 part step_terms, search_terms
 
 // The terms and lemmas that only the proofs use.
-part proofs/candidates, proofs/atlas
+part proofs/candidates, proofs/situations, proofs/atlas
 
 must not panic
 

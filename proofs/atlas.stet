@@ -1,9 +1,10 @@
-// The terms and lemmas that the proofs of `search` use. No public claim mentions them.
+// The terms and lemmas that tie an Atlas's edges to real runs. No public claim mentions them.
 part of scenarios
 
 // A move that was added to an Atlas, between the situations with these numbers.
 data Edge<Event: Owned> { source: Int, event: Event, advanced: List<Text>, target: Int }
 
+// The names and states in the situation with this number.
 spec fn Atlas.entries<State: Owned + Key + Copy, Event: Owned>(
   self,
   at: Int,
@@ -43,6 +44,7 @@ spec fn Atlas.has_real_edges<State: Owned + Key + Copy, Event: Owned + Equal + C
   }
 }
 
+// The events of the first run that reaches the situation.
 spec fn Atlas.events_to(self, at: Int) -> [Event] {
   decreases at
 
@@ -72,53 +74,6 @@ proof fn Atlas.route_is_real<State: Owned + Key + Copy, Event: Owned + Equal + C
 
   if @arrivals[at] is some(arrival) {
     @route_is_real(arrival.source, requests, awaits, blocks, advance)
-  }
-}
-
-// What a step claims about each name, and about their order, settles the whole list.
-pub proof fn Runner.move_is_step<State: Owned + Copy, Event: Owned + Equal>(
-  self,
-  next: Runner<State>,
-  event: Event,
-  requests: pure fn(State) -> List<Event>,
-  awaits: pure fn(State, Event) -> Bool,
-  advance: pure fn(State, Event) -> State?,
-) {
-  require every name, state in @states {
-    identical(next.state(name), state_after(state, event, requests, awaits, advance))
-  }
-
-  require next.names() == @names().filter(name => next.state(name) is not none)
-
-  claim identical(next.entries(), after_event(@entries(), event, requests, awaits, advance))
-
-  @prefix_is_step(next, @states.size, event, requests, awaits, advance)
-}
-
-proof fn Runner.prefix_is_step<State: Owned + Copy, Event: Owned + Equal>(
-  self,
-  next: Runner<State>,
-  count: Int,
-  event: Event,
-  requests: pure fn(State) -> List<Event>,
-  awaits: pure fn(State, Event) -> Bool,
-  advance: pure fn(State, Event) -> State?,
-) {
-  require 0 <= count <= @states.size
-  require every name, state in @states {
-    identical(next.state(name), state_after(state, event, requests, awaits, advance))
-  }
-
-  decreases count
-
-  spec expected = after_event(@entries()[..count], event, requests, awaits, advance)
-
-  claim expected.map(entry => entry.key)
-    == @names()[..count].filter(name => next.state(name) is not none)
-  claim every entry in expected { identical(next.state(entry.key), some(entry.value)) }
-
-  if count > 0 {
-    @prefix_is_step(next, count - 1, event, requests, awaits, advance)
   }
 }
 
@@ -319,44 +274,4 @@ proof fn Atlas.shows_clear<State: Owned + Key + Copy, Event: Owned + Equal + Cop
   } by {
     @has_every_run(events, requests, awaits, blocks, advance)
   }
-}
-
-// A request that isn't blocked rules out a jam.
-proof fn Runner.can_go_on<State: Owned + Key + Copy, Event: Owned + Equal + Copy>(
-  self,
-  event: Event,
-  requests: pure fn(State) -> List<Event>,
-  blocks: pure fn(State, Event) -> Bool,
-  owes_work: pure fn(State) -> Bool,
-) {
-  require @is_requested(event, requests), not @is_blocked(event, blocks)
-
-  claim not is_jammed(@entries(), requests, blocks, owes_work)
-}
-
-// `is_bad` can't tell apart two runners that have the same names and states.
-pub proof fn Runner.safe_is_not_bad<State: Owned + Key + Copy, Event: Owned + Equal + Copy>(
-  self,
-  requests: pure fn(State) -> List<Event>,
-  blocks: pure fn(State, Event) -> Bool,
-  is_bad: pure fn(Runner<State>) -> Bool,
-  owes_work: pure fn(State) -> Bool,
-) {
-  require is_safe(@entries(), requests, blocks, is_bad, owes_work)
-
-  claim not is_bad(self)
-
-  prove every other: Runner<State> {
-    if identical(other.entries(), @entries()) { identical(other, self) }
-  } by {
-    @goes_by_entries(other)
-  }
-}
-
-proof fn Runner.goes_by_entries<State: Owned + Copy>(self, other: Runner<State>) {
-  require identical(other.entries(), @entries())
-
-  claim identical(other, self)
-
-  maps_go_by_entries()
 }
