@@ -125,19 +125,21 @@ fn Runner.candidates<State: Owned, Event: Owned + Equal + Copy>(
     @has_requesters(candidate.request.event, candidate.request.requesters, requests)
   }
 
-  claim @is_tested(result, blocks) and @is_sorted(result, requests)
+  claim @has_right_blockers(result, blocks) and @is_sorted(result, requests)
   claim every _, state in @states {
     every event in requests(state) { @covers(result, event, blocks) }
   }
 
   var found = List<Candidate<State, Event>>()
   for position in 0..@states.size {
-    invariant is_grouped(found) and @is_tested(found, blocks) and @are_requested(found, requests)
+    invariant is_grouped(found)
+      and @has_right_blockers(found, blocks)
+      and @are_requested(found, requests)
     invariant @has_names_up_to(found, position - 1)
 
     // The candidates are just the events requested so far, in the order of their first requests.
     invariant @is_sorted(found, requests) and every wanted: Event {
-      holds(found, wanted) == @is_requested_before(wanted, position, 0, requests)
+      has_candidate_for(found, wanted) == @is_requested_before(wanted, position, 0, requests)
     }
 
     // No request that's permitted is hidden behind an equal one that's blocked.
@@ -146,7 +148,7 @@ fn Runner.candidates<State: Owned, Event: Owned + Equal + Copy>(
     }
 
     invariant every other: Text, wanted: Event {
-      lists(found, other, wanted)
+      has_requester(found, other, wanted)
         == (@states.position(other) is some(earlier)
           and earlier < position
           and @is_requester(other, wanted, requests))
@@ -156,25 +158,27 @@ fn Runner.candidates<State: Owned, Event: Owned + Equal + Copy>(
     events = requests(@states.value_at(position))
     spec before = found
     for at, event in events {
-      invariant is_grouped(found) and @is_tested(found, blocks) and @are_requested(found, requests)
+      invariant is_grouped(found)
+        and @has_right_blockers(found, blocks)
+        and @are_requested(found, requests)
       invariant @has_names_up_to(found, position)  // So this name belongs last in any list.
       invariant @is_sorted(found, requests)
       invariant every wanted: Event {
-        holds(found, wanted) == @is_requested_before(wanted, position, at, requests)
+        has_candidate_for(found, wanted) == @is_requested_before(wanted, position, at, requests)
       }
 
       invariant every other: Text, wanted: Event {
-        lists(found, other, wanted)
-          == (lists(before, other, wanted) or (other == name and events[..at].has(wanted)))
+        has_requester(found, other, wanted)
+          == (has_requester(before, other, wanted) or (other == name and events[..at].has(wanted)))
       }
 
       // An event that's new belongs after all the others, since they've been requested by now.
       spec earlier = found
       prove every candidate in earlier {
-        holds(earlier, event) or @precedes(candidate.request.event, event, requests)
+        has_candidate_for(earlier, event) or @precedes(candidate.request.event, event, requests)
       } by {
         other = candidate.request.event
-        prove is_like_nan(other) or holds(earlier, other)  // It's its own candidate.
+        prove is_like_nan(other) or has_candidate_for(earlier, other)  // It's its own candidate.
 
         // So it came first.
         prove is_like_nan(other) or @is_requested_before(other, position, at, requests)
@@ -214,16 +218,18 @@ fn Runner.add_request<State: Owned, Event: Owned + Equal + Copy>(
   blocks: pure fn(State, Event) -> Bool,
 ) {
   from self
-  proved require is_grouped(found), @is_tested(found, blocks)
+  proved require is_grouped(found), @has_right_blockers(found, blocks)
   proved require @rank(name) >= 0, @has_names_up_to(found, @rank(name))
 
-  claim is_grouped(found) and @is_tested(found, blocks) and @has_names_up_to(found, @rank(name))
+  claim is_grouped(found)
+    and @has_right_blockers(found, blocks)
+    and @has_names_up_to(found, @rank(name))
   claim every other: Text, wanted: Event {
-    lists(found, other, wanted)
-      == (lists(old found, other, wanted) or (other == name and wanted == event))
+    has_requester(found, other, wanted)
+      == (has_requester(old found, other, wanted) or (other == name and wanted == event))
   }
 
-  claim found.size == (old found).size + if holds(old found, event) { 0 } else { 1 }
+  claim found.size == (old found).size + if has_candidate_for(old found, event) { 0 } else { 1 }
   claim every i, candidate in found {
     if i < (old found).size {
       identical(candidate.request.event, (old found)[i].request.event)
@@ -265,7 +271,7 @@ fn Runner.first_blocker<State: Owned, Event>(
   blocks: pure fn(State, Event) -> Bool,
 ) -> read State? {
   from self
-  claim @is_verdict(result, event, blocks)
+  claim @is_right_blocker(result, event, blocks)
 
   for _, state in @states {
     if blocks(state, event) { return state }

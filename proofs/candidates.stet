@@ -2,7 +2,7 @@
 part of scenarios
 
 // Whether the scenario is among the requesters of the event's candidate.
-spec fn lists<State, Event: Owned + Equal>(
+spec fn has_requester<State, Event: Owned + Equal>(
   found: [Candidate<State, Event>],
   name: Str,
   event: Event,
@@ -21,7 +21,7 @@ spec fn is_grouped<State, Event: Owned + Equal>(found: [Candidate<State, Event>]
 }
 
 // Whether `blocker` is a scenario that blocks the event, or is none and none does.
-spec fn Runner.is_verdict<State: Owned, Event>(
+spec fn Runner.is_right_blocker<State: Owned, Event>(
   self,
   blocker: read State?,
   event: Event,
@@ -34,13 +34,14 @@ spec fn Runner.is_verdict<State: Owned, Event>(
   }
 }
 
-spec fn Runner.is_tested<State: Owned, Event: Owned>(
+// Whether each candidate has a blocker just if its event is blocked, and that one does block it.
+spec fn Runner.has_right_blockers<State: Owned, Event: Owned>(
   self,
   found: [Candidate<State, Event>],
   blocks: pure fn(State, Event) -> Bool,
 ) -> Bool {
   every candidate in found {
-    @is_verdict(candidate.blocker, candidate.request.event, blocks)
+    @is_right_blocker(candidate.blocker, candidate.request.event, blocks)
   }
 }
 
@@ -69,10 +70,15 @@ spec fn Runner.has_names_up_to<State: Owned, Event: Owned>(
   }
 }
 
-spec fn holds<State, Event: Owned + Equal>(found: [Candidate<State, Event>], event: Event) -> Bool {
+// Whether some candidate is for an equal event.
+spec fn has_candidate_for<State, Event: Owned + Equal>(
+  found: [Candidate<State, Event>],
+  event: Event,
+) -> Bool {
   any candidate in found { candidate.request.event == event }
 }
 
+// Whether the candidates are in the order that their events were first requested.
 spec fn Runner.is_sorted<State: Owned, Event: Owned + Equal>(
   self,
   found: [Candidate<State, Event>],
