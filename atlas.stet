@@ -27,10 +27,15 @@ type Atlas<State: Owned + Key, Event: Owned> {
     and every at in 0..arrivals.size {
       if arrivals[at] is some(arrival) { 0 <= arrival.source < at } else { at == 0 }
     }
+  // The start is always there.
+  claim @situations.size > 0
+  // No situation has a name twice, so each can be turned back into a Runner.
   claim every at in 0..@situations.size { @situations.key_at(at).all_distinct(entry => entry.key) }
+  // Each edge joins two of the situations.
   claim every edge in @edges {
     0 <= edge.source < @situations.size and 0 <= edge.target < @situations.size
   }
+  // Each arrival is an edge, so following them back gives a run.
   claim every at in 0..@arrivals.size {
     if @arrivals[at] is some(arrival) {
       any edge in @edges {
@@ -38,22 +43,23 @@ type Atlas<State: Owned + Key, Event: Owned> {
       }
     }
   }
+  // Each edge is in `sources` and `advances`, so the starvation check misses no way to advance.
   claim every edge in @edges {
-    0 <= edge.target < @sources.size
-      and @sources[edge.target].has(edge.source)
+    @sources[edge.target].has(edge.source)
       and every name in edge.advanced { @advances.lists(name, edge.source) }
   }
+  // All that's in `sources` comes from an edge, so that check follows no step that can't be taken.
   claim every target, listed in @sources {
     every source in listed {
       any edge in @edges { edge.source == source and edge.target == target }
     }
   }
+  // All that's in `advances` comes from an edge too.
   claim every name: Text, source: Int {
     if @advances.lists(name, source) {
       any edge in @edges { edge.source == source and edge.advanced.has(name) }
     }
   }
-  claim @situations.size > 0
 
 data Arrival<Event: Owned> { source: Int, position: Int, event: Event }
 
@@ -158,8 +164,12 @@ fn Atlas.run_to<State: Owned + Key + Copy, Event: Owned + Copy>(
 ) -> Run<State, Event> {
   require 0 <= end < @size()
 
-  claim identical(result.situation, @situation(end)) and identical(result.events, @events_to(end))
+  claim identical(result.events, @events_to(end))
 
+  // The proof of `search` needs both of these. The first says that this is the very Runner that it
+  // gave to `is_bad`. That only helps where it has called `situation` itself, which it hasn't for a
+  // starved one, so there it uses the second.
+  claim identical(result.situation, @situation(end))
   claim identical(result.situation.entries(), @entries(end))
 
   var events = List<Event>(), positions = List<Int>(), at = end

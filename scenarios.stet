@@ -348,21 +348,10 @@ pub fn Runner.step<State: Owned, Event: Owned + Equal + Copy, E>(
   }
 
   claim if fails or result is :stalled(_) { identical(self, old self) }
+
+  // A stall names each request with all its requesters and blockers.
   claim if succeeds and result is :stalled(stall) {
     (old self).is_explained_by(stall, requests, blocks)
-  }
-
-  // No scenario holds up a request without being named for it.
-  claim if succeeds and result is :stalled(:all_blocked(blocked)) {
-    every name, state in old @states {
-      every _, requester in old @states {
-        every event in requests(requester) {
-          not blocks(state, event) or any request in blocked {
-            stands_for(request.event, event) and request.blockers.has(name)
-          }
-        }
-      }
-    }
   }
 
   offered = @permitted(requests, blocks)
