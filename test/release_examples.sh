@@ -1,50 +1,46 @@
 #!/bin/sh
-# A program or a library that searches has to release. A package's guards are proved afresh in each
-# project that imports it, so only a separate project shows this.
+# Each of the README's examples has to print what it shows, and a program or a library that searches
+# has to release. A package's guards are proved afresh in each project that imports it, so only a
+# separate project shows this.
 set -eu
 
 package=$PWD
 work=$(mktemp -d)
 trap 'rm -rf "$work"' EXIT
 
-# Prints the README's block of Stet that has these words.
+# Prints the README's nth block in this language.
 readme_block() {
-  awk -v words="$1" '
-    /^```/ { if (is_stet && index(block, words)) printf "%s", block
-             is_stet = ($0 == "```stet"); block = ""; next }
-    { block = block $0 "\n" }
+  awk -v fence="\`\`\`$1" -v nth="$2" '
+    /^```/ { is_wanted = ($0 == fence && ++count == nth); next }
+    is_wanted
   ' "$package/README.md"
 }
 
-cd "$work"
-readme_block 'answer = bath.search' > search.txt
-cat > expected.txt <<'END'
-cold
-hot
-cold
-hot
-stalled: hot tap owes work
-hot is requested by hot tap but blocked by alternate
-cold
-hot
-cold
-hot
-hot is requested by hot tap but blocked by alternate
-END
+# Prints the first example with this `must` line, and with the nth example's `main`.
+example() {
+  readme_block stet 1 | awk -v must="$2" '
+    /^type Event/ && must != "" { print must "\n" }
+    /^fn main/ { exit }
+    { print }
+  '
+  readme_block stet "$1" | sed -n '/^fn main/,$p'
+}
 
+examples=$(grep -c '^```stet' "$package/README.md")
+
+cd "$work"
 stet new bath tool empty > /dev/null
 cd bath
 stet add "$package" local/scenarios > /dev/null
-for must in '' 'must only panic explicitly' 'must not panic'; do
-  echo "The README's bath, under ${must:-no must line}:"
-  readme_block 'fn main' | awk -v must="$must" '
-    /^type Event/ && must != "" { print must "\n" }
-    /^  loop / { while ((getline line < "../search.txt") > 0) print line }
-    { print }
-  ' > src/main.stet
-  stet release
-  out/main > ../printed.txt
-  diff ../expected.txt ../printed.txt
+for nth in $(seq "$examples"); do
+  readme_block text "$nth" > ../expected.txt
+  for must in '' 'must only panic explicitly' 'must not panic'; do
+    echo "The README's example $nth, under ${must:-no must line}:"
+    example "$nth" "$must" > src/main.stet
+    stet release
+    out/main > ../printed.txt
+    diff ../expected.txt ../printed.txt
+  done
 done
 
 echo "A library for JavaScript:"
