@@ -117,7 +117,8 @@ fn Runner.all_requests<State: Owned, Event: Owned>(
   requested
 }
 
-// Returns the scenarios that block the event, or one of those in `requested` that's equal to it.
+// Returns the scenarios that block the event, which is one of those in `requested`, or that block
+// an equal one there.
 fn Runner.blockers_of_equals<State: Owned, Event: Owned + Equal + Copy>(
   self,
   event: Event,
@@ -125,19 +126,22 @@ fn Runner.blockers_of_equals<State: Owned, Event: Owned + Equal + Copy>(
   blocks: pure fn(State, Event) -> Bool,
 ) -> List<Text> {
   claim @is_in_order(result)
-  claim every name: Text {
-    result.has(name)
-      == (@state(name) is some(state)
-        and (blocks(state, event)
-          or any other in requested { other == event and blocks(state, other) }))
+  claim if any other in requested { identical(other, event) } {
+    every name: Text {
+      result.has(name)
+        == (@state(name) is some(state)
+          and (blocks(state, event)
+            or any other in requested { other == event and blocks(state, other) }))
+    }
   }
 
   // None of these can be skipped as a repeat, since `blocks` may tell apart what `==` can't. A NaN
-  // has none, which is why the event itself is tested too.
-  versions = requested.filter(other => other == event)
+  // doesn't even equal itself, so it has to be added.
+  var versions = requested.filter(other => other == event)
+  if versions.is_empty() { versions.push(event) }
   var names = List<Text>()
   for name, state in @states {
-    if blocks(state, event) or versions.any(version => blocks(state, version)) { names.push(name) }
+    if versions.any(version => blocks(state, version)) { names.push(name) }
   }
 
   names
